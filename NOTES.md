@@ -1,0 +1,19 @@
+# Notes
+
+## Open questions about the spec
+- **What is a "distinguishing prefix"?** Taken to be the shortest prefix of the key after a cut that
+  tells it from the key before: "Del" for a cut between Dean and Delia. That is the first half of the
+  next range's label. The second halves of labels follow from the cuts and aren't counted again, and
+  nor is the label's start in the very first range.
+- **How is unevenness measured?** Taken to be a percentage of the average size of a range.
+- **What if the request can't be met,** because too many keys are equal? It is refused. The package
+  never returns fewer ranges, or less even ones, than were asked for.
+
+## Rules that must always hold
+1. Looking up an item's key by the labels alone leads to the range that holds it.
+2. Items with equal keys are never separated.
+3. Every item is in exactly one range, there are as many ranges as I asked for, and each one's size
+   is within my tolerance.
+4. No other cuts within my tolerance have a smaller total length of distinguishing prefixes.
+5. My request is refused only if my items are out of order, or no cuts can meet it.
+6. Subdividing a range leaves the other ranges as they were, and keeps these rules among its parts.
