@@ -1,0 +1,22 @@
+// The label of a range of sorted keys, and the prefixes that it is made of.
+
+// Names a range by a prefix of its first key and a prefix of its last, as in "Ca to Del".
+pub data Label<S: Owned> { first: List<S>, last: List<S> }
+
+// The position, counting from 1, of the first symbol at which two keys part.
+pub fn parting_length<S: Equal>(a: [S], b: [S]) -> Int { a.common_prefix(b).size + 1 }
+
+// Labels the keys from start up to end. Each half of the label is just long enough to tell it from
+// the neighboring key outside the range, or is one symbol long if there is no such key.
+pub fn label_of<S: Ordered + Copy + Owned>(keys: [List<S>], start: Size, end: Size) -> Label<S> {
+  require start < end <= keys.size
+
+  (first_key, last_key) = (keys[start], keys[end - 1])
+  from_previous = if start == 0 { 1 } else { parting_length(keys[start - 1], first_key) }
+  from_next = if end == keys.size { 1 } else { parting_length(last_key, keys[end]) }
+  first = first_key.first_items(from_previous)
+
+  // "Del to D" would seem to run backward, so it becomes "Del to Dy".
+  from_first = min(parting_length(first, last_key), first.size)
+  Label { first, last: last_key.first_items(max(from_next, from_first)) }
+}
