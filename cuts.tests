@@ -1,0 +1,75 @@
+import random
+
+fn problem_of(costs: [Size?], count: Count, min: Size, max: Size) -> Problem {
+  Problem { costs, count, sizes: Sizes { min, max } }
+}
+
+test "it passes over a cheap cut that would force a dear one" {
+  costs: List<Size?> = [none, none, 1, 2, 9, 9, 2, none, 0]
+  expect cheapest_starts(problem_of(costs, 3, 2, 3)) == [0, 3, 6]
+}
+
+test "of equally cheap cuts, it takes the most even" {
+  expect cheapest_starts(problem_of(List.filled(13, some(1)), 3, 1, 12)) == [0, 4, 8]
+}
+
+test "there is no answer if the only cut of the right size is forbidden" {
+  expect cheapest_starts(problem_of([none, 1, none, 1, 0], 2, 2, 2)) is none
+}
+
+// The cost and drift of one range, if it's allowed and is the `number`th.
+fn step(problem: Problem, number: Int, start: Int, end: Int) -> (Int, Int)? {
+  if not (problem.sizes.min <= end - start <= problem.sizes.max) { return none }
+  (try problem.costs[end], (end * problem.count - number * (problem.costs.size - 1)).abs())
+}
+
+// Fills in the whole table, and tries every start for every end.
+fn plain_best(problem: Problem) -> (Int, Int)? {
+  var row = List.filled_by(problem.costs.size, at => if at == 0 { some((0, 0)) } else { none })
+  for number in 1..=problem.count {
+    var next: List<(Int, Int)?> = []
+    for end in 0..row.size {
+      var options = List<(Int, Int)>()
+      for start in 0..end {
+        if row[start] is some(before) and step(problem, number, start, end) is some(added) {
+          options.push((before.0 + added.0, before.1 + added.1))
+        }
+      }
+
+      next.push(options.min())
+    }
+
+    row = next
+  }
+
+  row[row.size - 1]
+}
+
+fn score_of(problem: Problem, starts: [Size]) -> (Int, Int) {
+  expect starts.size == problem.count and starts[0] == 0
+  var cost = 0, drift = 0
+  for i, start in starts {
+    end = starts.get(i + 1) else (problem.costs.size - 1)
+    added = step(problem, i + 1, start, end) else panic("this range isn't allowed")
+    cost += added.0
+    drift += added.1
+  }
+
+  (cost, drift)
+}
+
+test "it scores as well as the whole table does" {
+  var rng = random.new(1), solved = 0
+  for _ in 0..400 {
+    total = 1 + rng.below(60)
+    count = 1 + rng.below(min(total, 14))
+    costs = List.filled_by(total + 1, _ => Size.of(rng.below(6) - 1))
+    smallest = 1 + rng.below(total / count)
+    problem = problem_of(costs, count, smallest, total / count + rng.below(8))
+    found = cheapest_starts(problem)
+    expect found.map(starts => score_of(problem, starts)) == plain_best(problem)
+    if found is not none { solved += 1 }
+  }
+
+  expect 100 < solved < 350  // Both outcomes were tried.
+}
