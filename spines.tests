@@ -1,0 +1,55 @@
+fn keys_of(words: Str) -> List<List<u8>> { words.words().map(word => copy word.bytes) }
+
+// Each range's size and label, as in "2 A-B".
+fn summary(division: Division<u8>) -> List<Text> {
+  division.ranges.map(
+    range => "{range.size()} {range.label.first.utf8_lossy()}-{range.label.last.utf8_lossy()}"
+  )
+}
+
+const towns = "Acton Bath Cadiz Calais Camden Delhi Delphi Derby"
+
+test "more tolerance buys shorter labels" {
+  expect summary(divide_keys(keys_of(towns), 2, 0)) == ["4 A-Cal", "4 Cam-D"]
+  expect summary(divide_keys(keys_of(towns), 2, 25)) == ["5 A-C", "3 D-D"]
+}
+
+test "one range holds everything" { expect summary(divide_keys(keys_of(towns), 1)) == ["8 A-D"] }
+
+test "any key has a range" {
+  division = divide_keys(keys_of("Bath Bern Delhi Derby Oslo Pisa"), 3, 0)
+  found = ["", "Aden", "Bath", "Cork", "D", "Nice", "O", "Zug"].map(key => division.find(key.bytes))
+  expect found == [0, 0, 0, 0, 1, 1, 2, 2]
+}
+
+data Book { title: Text, shelf_mark: List<Int> }
+
+test "items can be of any type, and so can symbols" {
+  books = [
+    Book { title: "Algebra", shelf_mark: [5, 1, 2] },
+    Book { title: "Geometry", shelf_mark: [5, 1, 6] },
+    Book { title: "Stars", shelf_mark: [5, 2, 3] },
+    Book { title: "Music", shelf_mark: [7, 8] },
+  ]
+
+  expect divide(books, book => book.shelf_mark, 2).ranges == [
+    Range { start: 0, end: 2, label: Label { first: [5], last: [5, 1] } },
+    Range { start: 2, end: 4, label: Label { first: [5, 2], last: [7] } },
+  ]
+}
+
+test "keys that are out of order are refused" {
+  expect divide_keys(keys_of("a c b"), 1) fails :unsorted(2)
+  expect divide_keys(keys_of("ab a"), 1) fails :unsorted(1)
+}
+
+test "each range needs a key of its own" {
+  expect divide_keys(keys_of(""), 1) fails :too_few_keys(0)
+  expect divide_keys(keys_of("a a b b"), 3, 900) fails :too_few_keys(2)
+  expect divide_keys(keys_of("a b"), Int.max_value()) fails :too_few_keys(2)
+}
+
+test "equal keys aren't separated to meet the tolerance" {
+  expect divide_keys(keys_of("a a a b"), 2, 49) fails :too_uneven
+  expect summary(divide_keys(keys_of("a a a b"), 2, 50)) == ["3 a-a", "1 b-b"]
+}

@@ -1,0 +1,93 @@
+// Compares the package with a model that tries every way to cut a short list. The model is written
+// from the spec, and calls nothing of the package's.
+
+import random
+import spines { Division, Range }
+
+type Keys = List<List<u8>>
+
+// Short keys over three letters, so that many are equal, empty, or prefixes of others.
+fn random_keys(edit rng: random.Rng, size: Size) -> Keys {
+  List.filled_by(size, _ => List.filled_by(rng.below(5), _ => u8(rng.below(3)))).sorted()
+}
+
+// The length of the shortest prefix of `after` that `before` doesn't start with.
+fn distinguishing_length(before: [u8], after: [u8]) -> Int {
+  var length = 0
+  while before.starts_with(after[..length]) { length += 1 }
+  length
+}
+
+// The total length of the distinguishing prefixes, or none if these cuts aren't allowed.
+fn total_length(keys: [List<u8>], cuts: [Int], tolerance: Int) -> Int? {
+  bounds = [0].list() + cuts + [keys.size]
+  count = cuts.size + 1
+  for i in 0..count {
+    size = bounds[i + 1] - bounds[i]
+    off = (size * count - keys.size).abs()
+    if size == 0 or (off >= count and off * 100 > keys.size * tolerance) { return none }
+  }
+
+  if cuts.any(at => keys[at - 1] == keys[at]) { return none }
+  cuts.sum(at => distinguishing_length(keys[at - 1], keys[at]))
+}
+
+fn least_total_length(keys: [List<u8>], count: Int, tolerance: Int) -> Int? {
+  var totals = List<Int>()
+  for chosen in 0..(1 << max(keys.size - 1, 0)) {
+    var cuts = List<Int>()
+    for at in 1..keys.size {
+      if (chosen >> (at - 1)) & 1 == 1 { cuts.push(at) }
+    }
+
+    if cuts.size == count - 1 and total_length(keys, cuts, tolerance) is some(total) {
+      totals.push(total)
+    }
+  }
+
+  totals.min()
+}
+
+// Checks what has to hold of any division, however it was made.
+fn check_ranges(division: Division<u8>, keys: Keys) {
+  var next = 0
+  for index, range in division.ranges {
+    expect range.start == next and range.end > next
+    next = range.end
+
+    Range { start, end, label } = range
+    expect keys[start..end].all(key => division.find(key) == index)
+    expect keys[start].starts_with(label.first) and keys[end - 1].starts_with(label.last)
+    expect label.first <= label.last
+    if start > 0 {
+      expect label.first.size == distinguishing_length(keys[start - 1], keys[start])
+      expect division.ranges[index - 1].label.last < label.first
+    }
+  }
+
+  expect next == keys.size
+}
+
+const tolerances = [0, 10, 25, 50, 80, 100, 250]
+
+test "a division is as short as the best of all cuts, and is refused only if there are none" {
+  var rng = random.new(7), divided = 0
+  for _ in 0..600 {
+    keys = random_keys(edit rng, rng.below(11))
+    count = 1 + rng.below(5)
+    tolerance = tolerances[rng.below(tolerances.size)]
+    least = least_total_length(keys, count, tolerance)
+    division = spines.divide_keys(keys, count, tolerance) catch _ {
+      expect least is none
+      continue
+    }
+
+    check_ranges(division, keys)
+    expect division.ranges.size == count and least is not none
+    expect total_length(keys, division.ranges[1..].map(range => Int(range.start)), tolerance)
+      == least
+    divided += 1
+  }
+
+  expect 200 < divided < 550  // Both outcomes were tried.
+}
