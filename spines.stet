@@ -63,12 +63,7 @@ pub fn divide_keys<S: Ordered + Copy + Owned>(
     if keys[at] < keys[at - 1] { fail :unsorted(at) }
   }
 
-  starts = choose_starts(keys, count, tolerance)
-  ranges = List.filled_by(count, i => {
-    (start, end) = (starts[i], starts.get(i + 1) else keys.size)
-    Range { start, end, label: labels.label_of(keys, start, end) }
-  })
-
+  ranges = ranges_between(keys, 0, keys.size, count, tolerance)
   Division { keys, ranges }
 }
 
@@ -76,6 +71,39 @@ pub fn divide_keys<S: Ordered + Copy + Owned>(
 // two labels belongs to the earlier range, and one that's before them all belongs to the first.
 pub fn Division.find<S: Ordered + Owned>(self, key: [S]) -> Size {
   @ranges[1..].partition_point(range => range.label.first <= key)
+}
+
+// Replaces the range at `index` with `count` parts, whose sizes are within `tolerance` percent of
+// their own average. They are then `ranges[index..index + count]`. A refusal changes nothing.
+pub fn Division.subdivide<S: Ordered + Copy + Owned>(
+  edit self,
+  index: Size,
+  count: Count,
+  tolerance: Percent = default_tolerance,
+) fails Refusal {
+  require index < @ranges.size
+
+  parts = ranges_between(@keys, @ranges[index].start, @ranges[index].end, count, tolerance)
+  later = @ranges.split_off(index + 1)
+  @ranges.truncate(index)
+  @ranges.append(parts)
+  @ranges.append(later)
+}
+
+// Divides the keys from `start` up to `end`. Their labels also tell them from the keys outside.
+fn ranges_between<S: Ordered + Copy + Owned>(
+  keys: [List<S>],
+  start: Size,
+  end: Size,
+  count: Count,
+  tolerance: Percent,
+) -> List<Range<S>> fails Refusal {
+  starts = choose_starts(keys[start..end], count, tolerance)
+  List.filled_by(count, i => {
+    from = start + starts[i]
+    to = if i + 1 < count { start + starts[i + 1] } else { end }
+    Range { start: from, end: to, label: labels.label_of(keys, from, to) }
+  })
 }
 
 fn choose_starts<S: Ordered>(keys: [List<S>], count: Count, tolerance: Percent) -> List<Size>

@@ -53,3 +53,16 @@ test "equal keys aren't separated to meet the tolerance" {
   expect divide_keys(keys_of("a a a b"), 2, 49) fails :too_uneven
   expect summary(divide_keys(keys_of("a a a b"), 2, 50)) == ["3 a-a", "1 b-b"]
 }
+
+test "a crowded range gives way to its parts" {
+  var division = divide_keys(keys_of(towns), 2, 25)
+  division.subdivide(0, 3, 20)
+  expect summary(division) == ["2 A-B", "1 C-Cad", "2 Cal-Cam", "3 D-D"]
+  expect division.find("Camden") == 2 and division.find("Derby") == 3
+}
+
+test "a range of equal keys can't be subdivided" {
+  var division = divide_keys(keys_of("a a b c"), 2, 0)
+  expect division.subdivide(0, 2, 100) fails :too_few_keys(1)
+  expect summary(division) == ["2 a-a", "2 b-c"]
+}

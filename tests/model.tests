@@ -91,3 +91,32 @@ test "a division is as short as the best of all cuts, and is refused only if the
 
   expect 200 < divided < 550  // Both outcomes were tried.
 }
+
+test "a subdivision is as short as the best of all cuts, and leaves the other ranges alone" {
+  var rng = random.new(8), subdivided = 0
+  for _ in 0..100 {
+    keys = random_keys(edit rng, 24)
+    var division = spines.divide_keys(keys, 3, 30) catch _ { continue }
+    for _ in 0..5 {
+      before = copy division.ranges
+      index = rng.below(before.size)
+      Range { start, end, .. } = before[index]
+      count = 1 + rng.below(4)
+      tolerance = tolerances[rng.below(tolerances.size)]
+      least = least_total_length(keys[start..end], count, tolerance)
+      division.subdivide(index, count, tolerance) catch _ {
+        expect least is none and division.ranges == before
+        continue
+      }
+
+      check_ranges(division, keys)
+      expect division.ranges[..index] == before[..index]
+      expect division.ranges[index + count..] == before[index + 1..]
+      cuts = division.ranges[index + 1..index + count].map(part => part.start - start)
+      expect least is not none and total_length(keys[start..end], cuts, tolerance) == least
+      subdivided += 1
+    }
+  }
+
+  expect 150 < subdivided < 450  // Both outcomes were tried.
+}
