@@ -8,6 +8,7 @@ pub module
 import ./cuts
 import ./labels
 import ./sizes
+import ./unevenness
 
 pub type Count = sizes.Count
 pub type Percent = sizes.Percent
@@ -28,8 +29,9 @@ pub type Refusal =
   | unsorted(Size)
   // There are only this many different keys, and each range needs one of its own.
   | too_few_keys(Size)
-  // Runs of equal keys leave no cuts that are within the tolerance.
-  | too_uneven
+  // Runs of equal keys leave no cuts that are within the tolerance. This is the least that would
+  // do.
+  | too_uneven(Percent)
 
 Refusal is Shown {
   fn text(self) -> Text {
@@ -37,7 +39,7 @@ Refusal is Shown {
       :unsorted(at) => "the key at position {at} is less than the one before it"
       :too_few_keys(found) =>
         "there are more ranges than different keys, of which there are {found}"
-      :too_uneven => "equal keys leave no cuts that are within the tolerance"
+      :too_uneven(needed) => "keeping equal keys together needs a tolerance of {needed}%"
     }
   }
 }
@@ -113,7 +115,8 @@ fn choose_starts<S: Ordered>(keys: [List<S>], count: Count, tolerance: Percent) 
   if different < count { fail :too_few_keys(different) }
 
   allowed = sizes.allowed_sizes(keys.size, count, tolerance)
-  cuts.cheapest_starts(cuts.Problem { costs, count, sizes: allowed }) else fail :too_uneven
+  cuts.cheapest_starts(cuts.Problem { costs, count, sizes: allowed })
+    else fail :too_uneven(unevenness.least_needed(costs, count))
 }
 
 // The length of the distinguishing prefix for a range that ends at this position, or none if no

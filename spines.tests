@@ -50,7 +50,7 @@ test "each range needs a key of its own" {
 }
 
 test "equal keys aren't separated to meet the tolerance" {
-  expect divide_keys(keys_of("a a a b"), 2, 49) fails :too_uneven
+  expect divide_keys(keys_of("a a a b"), 2, 49) fails :too_uneven(50)
   expect summary(divide_keys(keys_of("a a a b"), 2, 50)) == ["3 a-a", "1 b-b"]
 }
 
@@ -65,4 +65,11 @@ test "a range of equal keys can't be subdivided" {
   var division = divide_keys(keys_of("a a b c"), 2, 0)
   expect division.subdivide(0, 2, 100) fails :too_few_keys(1)
   expect summary(division) == ["2 a-a", "2 b-c"]
+}
+
+test "a refusal says what went wrong" {
+  expect "{Refusal.unsorted(7)}" == "the key at position 7 is less than the one before it"
+  expect "{Refusal.too_few_keys(2)}"
+    == "there are more ranges than different keys, of which there are 2"
+  expect "{Refusal.too_uneven(35)}" == "keeping equal keys together needs a tolerance of 35%"
 }

@@ -2,7 +2,7 @@
 // from the spec, and calls nothing of the package's.
 
 import random
-import spines { Division, Range }
+import spines { Division, Range, Refusal }
 
 type Keys = List<List<u8>>
 
@@ -68,6 +68,17 @@ fn check_ranges(division: Division<u8>, keys: Keys) {
   expect next == keys.size
 }
 
+fn check_refusal(refusal: Refusal, keys: [List<u8>], count: Int) {
+  match refusal {
+    :unsorted(_) => panic("the keys are sorted")
+    :too_few_keys(found) => expect found == Set.of(keys).size and found < count
+    :too_uneven(needed) => {
+      expect least_total_length(keys, count, needed) is not none
+      expect least_total_length(keys, count, needed - 1) is none
+    }
+  }
+}
+
 const tolerances = [0, 10, 25, 50, 80, 100, 250]
 
 test "a division is as short as the best of all cuts, and is refused only if there are none" {
@@ -77,8 +88,9 @@ test "a division is as short as the best of all cuts, and is refused only if the
     count = 1 + rng.below(5)
     tolerance = tolerances[rng.below(tolerances.size)]
     least = least_total_length(keys, count, tolerance)
-    division = spines.divide_keys(keys, count, tolerance) catch _ {
+    division = spines.divide_keys(keys, count, tolerance) catch refusal {
       expect least is none
+      check_refusal(refusal, keys, count)
       continue
     }
 
@@ -104,8 +116,9 @@ test "a subdivision is as short as the best of all cuts, and leaves the other ra
       count = 1 + rng.below(4)
       tolerance = tolerances[rng.below(tolerances.size)]
       least = least_total_length(keys[start..end], count, tolerance)
-      division.subdivide(index, count, tolerance) catch _ {
+      division.subdivide(index, count, tolerance) catch refusal {
         expect least is none and division.ranges == before
+        check_refusal(refusal, keys[start..end], count)
         continue
       }
 
