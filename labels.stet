@@ -3,6 +3,13 @@
 // Names a range by a prefix of its first key and a prefix of its last, as in "Ca to Del".
 pub data Label<S: Owned> { first: List<S>, last: List<S> }
 
+// Writes "Ca to Del", or just "Q" if the two halves are the same.
+pub fn Label.text<S: Shown + Equal + Owned>(self, between: Str = " to ") -> Text {
+  if @first == @last { text_of(@first) } else { "{text_of(@first)}{between}{text_of(@last)}" }
+}
+
+fn text_of<S: Shown>(symbols: [S]) -> Text { symbols.map(symbol => "{symbol}").join("") }
+
 // The position, counting from 1, of the first symbol at which two keys part.
 pub fn parting_length<S: Equal>(a: [S], b: [S]) -> Int { a.common_prefix(b).size + 1 }
 

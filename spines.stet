@@ -55,6 +55,17 @@ pub fn divide<Item, S: Ordered + Copy + Owned>(
   divide_keys(items.map(key), count, tolerance)
 }
 
+// The same as `divide`, for a key that's text. Its symbols are characters, in the order of `<`.
+// To look one up, pass its `char_list()` to `find`.
+pub fn divide_text<Item>(
+  items: [Item],
+  key: fn(Item) -> Text,
+  count: Count,
+  tolerance: Percent = default_tolerance,
+) -> Division<Char> fails Refusal {
+  divide(items, item => key(item).char_list(), count, tolerance)
+}
+
 // The same as `divide`, for a list of the keys themselves.
 pub fn divide_keys<S: Ordered + Copy + Owned>(
   take keys: List<List<S>>,

@@ -73,3 +73,11 @@ test "a refusal says what went wrong" {
     == "there are more ranges than different keys, of which there are 2"
   expect "{Refusal.too_uneven(35)}" == "keeping equal keys together needs a tolerance of 35%"
 }
+
+test "labels of text are made of whole characters" {
+  names: List<Text> = ["Åberg", "Åkesson", "Ånger", "Öberg", "李", "李娜"]
+  division = divide_text(names, name => name, 3, 0)
+  expect division.ranges.map(range => range.label.text()) == ["Å to Åk", "Ån to Ö", "李"]
+  expect division.ranges[1].label.text("–") == "Ån–Ö"
+  expect names.map(name => division.find(name.char_list())) == [0, 0, 1, 1, 2, 2]
+}
