@@ -18,68 +18,71 @@ Score is Ordered
 // The scores of `count` ranges that end at each position from `first` on.
 type Row { count: Size, first: Int, scores: List<Score?> }
 
-// Returns the position at which each range starts, or none if the problem has no solution.
-pub fn cheapest_starts(problem: Problem) -> List<Size>? {
+// A cell of the table that the search has to reach: `count` ranges that finish at `end`.
+type Goal { count: Size, end: Size }
+
+// Returns the position at which each range starts and then the one at which the last ends, or none
+// if the problem has no solution.
+pub fn cheapest_bounds(problem: Problem) -> List<Size>? {
   end = problem.costs.size - 1
   _ = try problem.costs[end]
   origin = Row { count: 0, first: 0, scores: [Score { cost: 0, drift: 0 }] }
-  starts_after(problem, origin, problem.count, end)
+  bounds_from(problem, origin, Goal { count: problem.count, end })
 }
 
-// Takes the best `count` ranges that finish at `end`, and returns the starts of those that come
-// after the row's. It finds the later half first, which says where the earlier half has to end.
-fn starts_after(problem: Problem, row: Row, count: Size, end: Size) -> List<Size>? {
-  if count == row.count + 1 { return [try best_start(row, problem.sizes, end)] }
-
-  middle = (row.count + count) / 2
-  later = try starts_after(problem, advance(problem, row, middle, count, end), count, end)
-  earlier = starts_after(problem, row, middle, later[0])
-    else panic("a position that has a score can be reached")
-  earlier + later
-}
-
-// The best of the row's positions from which one more range reaches `end`.
-fn best_start(row: Row, sizes: Sizes, end: Size) -> Size? {
-  row.first + try row.best_indexes(sizes, end, 1)[0]
-}
-
-// Works out the row for `middle` ranges, at just the positions from which `count` could still
-// finish at `end`.
-fn advance(problem: Problem, row: Row, middle: Size, count: Size, end: Size) -> Row {
-  var current = copy row
-  for done in row.count + 1..middle + 1 {
-    left = count - done
-    current =
-      next_row(problem, current, end - left * problem.sizes.max, end - left * problem.sizes.min)
+// The bounds of the best ranges from the row to the goal. It finds the later half first, which says
+// where the earlier half has to end.
+fn bounds_from(problem: Problem, row: Row, goal: Goal) -> List<Size>? {
+  if goal.count == row.count + 1 {
+    index = try row.best_indexes(problem.sizes, goal.end, 1)[0]
+    return [row.first + index, goal.end]
   }
 
+  middle = (row.count + goal.count) / 2
+  later = try bounds_from(problem, advance(problem, row, middle, goal), goal)
+  earlier = bounds_from(problem, row, Goal { count: middle, end: later[0] })
+    else panic("a position that has a score can be reached")
+  earlier + later[1..]
+}
+
+// Works out a later row, the one for `count` ranges.
+fn advance(problem: Problem, row: Row, count: Size, goal: Goal) -> Row {
+  var current = next_row(problem, row, goal)
+  while current.count < count { current = next_row(problem, current, goal) }
   current
 }
 
-// Works out the row after this one, at the positions from low to high that it can reach.
-fn next_row(problem: Problem, row: Row, low: Int, high: Int) -> Row {
+// Works out the next row, at just the positions that are in reach of both this row and the goal.
+fn next_row(problem: Problem, row: Row, goal: Goal) -> Row {
+  sizes = problem.sizes
   count = row.count + 1
-  first = max(low, row.first + problem.sizes.min)
-  last = min(high, row.first + row.scores.size - 1 + problem.sizes.max)
-  even_end = count * (problem.costs.size - 1)
+  left = goal.count - count
+  first = max(goal.end - left * sizes.max, row.first + sizes.min)
+  last = min(goal.end - left * sizes.min, row.first + row.scores.size - 1 + sizes.max)
 
   var scores = List<Score?>()
-  for i, best in row.best_indexes(problem.sizes, first, max(last + 1 - first, 0)) {
-    end = first + i
-    if best is some(index)
-        and row.scores[index] is some(score)
-        and problem.costs[end] is some(cost) {
-      drift = (end * problem.count - even_end).abs()
-      scores.push(Score { cost: score.cost + cost, drift: score.drift + drift })
-    } else {
-      scores.push(none)
-    }
+  for i, best in row.best_indexes(sizes, first, max(last + 1 - first, 0)) {
+    scores.push(
+      if best is some(index) {
+        extended(problem, row.scores[index], count, first + i)
+      } else {
+        none
+      }
+    )
   }
 
   Row { count, first, scores }
 }
 
-// For each of several ends in a row, the index of the best score that's an allowed size before it.
+// Adds to a score the range that makes it `count` ranges, and ends at `end`.
+fn extended(problem: Problem, before: Score?, count: Size, end: Size) -> Score? {
+  Score { cost, drift } = try before
+  off_center = (end * problem.count - count * (problem.costs.size - 1)).abs()
+  Score { cost: cost + try problem.costs[end], drift: drift + off_center }
+}
+
+// For each of several neighboring ends, the index of the best score that's an allowed size before
+// it.
 fn Row.best_indexes(self, sizes: Sizes, first_end: Int, ends: Size) -> List<Size?> {
   window.least_indexes(@scores, first_end - sizes.max - @first, sizes.max - sizes.min + 1, ends)
 }

@@ -6,15 +6,15 @@ fn problem_of(costs: [Size?], count: Count, min: Size, max: Size) -> Problem {
 
 test "it passes over a cheap cut that would force a dear one" {
   costs: List<Size?> = [none, none, 1, 2, 9, 9, 2, none, 0]
-  expect cheapest_starts(problem_of(costs, 3, 2, 3)) == [0, 3, 6]
+  expect cheapest_bounds(problem_of(costs, 3, 2, 3)) == [0, 3, 6, 8]
 }
 
 test "of equally cheap cuts, it takes the most even" {
-  expect cheapest_starts(problem_of(List.filled(13, some(1)), 3, 1, 12)) == [0, 4, 8]
+  expect cheapest_bounds(problem_of(List.filled(13, some(1)), 3, 1, 12)) == [0, 4, 8, 12]
 }
 
 test "there is no answer if the only cut of the right size is forbidden" {
-  expect cheapest_starts(problem_of([none, 1, none, 1, 0], 2, 2, 2)) is none
+  expect cheapest_bounds(problem_of([none, 1, none, 1, 0], 2, 2, 2)) is none
 }
 
 // The cost and drift of one range, if it's allowed and is the `number`th.
@@ -45,12 +45,12 @@ fn plain_best(problem: Problem) -> (Int, Int)? {
   row[row.size - 1]
 }
 
-fn score_of(problem: Problem, starts: [Size]) -> (Int, Int) {
-  expect starts.size == problem.count and starts[0] == 0
+fn score_of(problem: Problem, bounds: [Size]) -> (Int, Int) {
+  expect bounds.size == problem.count + 1
+  expect bounds[0] == 0 and bounds[problem.count] == problem.costs.size - 1
   var cost = 0, drift = 0
-  for i, start in starts {
-    end = starts.get(i + 1) else (problem.costs.size - 1)
-    added = step(problem, i + 1, start, end) else panic("this range isn't allowed")
+  for i in 1..bounds.size {
+    added = step(problem, i, bounds[i - 1], bounds[i]) else panic("this range isn't allowed")
     cost += added.0
     drift += added.1
   }
@@ -66,8 +66,8 @@ test "it scores as well as the whole table does" {
     costs = List.filled_by(total + 1, _ => Size.of(rng.below(6) - 1))
     smallest = 1 + rng.below(total / count)
     problem = problem_of(costs, count, smallest, total / count + rng.below(8))
-    found = cheapest_starts(problem)
-    expect found.map(starts => score_of(problem, starts)) == plain_best(problem)
+    found = cheapest_bounds(problem)
+    expect found.map(bounds => score_of(problem, bounds)) == plain_best(problem)
     if found is not none { solved += 1 }
   }
 

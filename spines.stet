@@ -111,22 +111,21 @@ fn ranges_between<S: Ordered + Copy + Owned>(
   count: Count,
   tolerance: Percent,
 ) -> List<Range<S>> fails Refusal {
-  starts = choose_starts(keys[start..end], count, tolerance)
+  bounds = choose_bounds(keys[start..end], count, tolerance)
   List.filled_by(count, i => {
-    from = start + starts[i]
-    to = if i + 1 < count { start + starts[i + 1] } else { end }
+    (from, to) = (start + bounds[i], start + bounds[i + 1])
     Range { start: from, end: to, label: labels.label_of(keys, from, to) }
   })
 }
 
-fn choose_starts<S: Ordered>(keys: [List<S>], count: Count, tolerance: Percent) -> List<Size>
+fn choose_bounds<S: Ordered>(keys: [List<S>], count: Count, tolerance: Percent) -> List<Size>
     fails Refusal {
   costs = List.filled_by(keys.size + 1, at => cut_cost(keys, at))
   different = costs.count(cost => cost is not none)
   if different < count { fail :too_few_keys(different) }
 
   allowed = sizes.allowed_sizes(keys.size, count, tolerance)
-  cuts.cheapest_starts(cuts.Problem { costs, count, sizes: allowed })
+  cuts.cheapest_bounds(cuts.Problem { costs, count, sizes: allowed })
     else fail :too_uneven(unevenness.least_needed(costs, count))
 }
 
