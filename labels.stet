@@ -17,6 +17,11 @@ pub fn parting_length<S: Equal>(a: [S], b: [S]) -> Int { a.common_prefix(b).size
 // the neighboring key outside the range, or is one symbol long if there is no such key.
 pub fn label_of<S: Ordered + Copy + Owned>(keys: [List<S>], start: Size, end: Size) -> Label<S> {
   require start < end <= keys.size
+  claim keys[start].starts_with(result.first) and keys[end - 1].starts_with(result.last)
+  claim if start > 0 and keys[start - 1] < keys[start] {
+    keys[start - 1] < result.first <= keys[start]
+      and result.first.size == keys[start - 1].common_prefix(keys[start]).size + 1
+  }
 
   (first_key, last_key) = (keys[start], keys[end - 1])
   from_previous = if start == 0 { 1 } else { parting_length(keys[start - 1], first_key) }

@@ -5,6 +5,8 @@
 
 pub module
 
+part rules, spines_proof
+
 import ./cuts
 import ./labels
 import ./sizes
@@ -22,7 +24,13 @@ pub data Range<S: Owned> { start: Size, end: Size, label: Label<S> }
 pub fn Range.size(self) -> Int { @end - @start }
 
 // The ranges of a list, in order. It keeps the items' keys, and not the items.
-pub type Division<S: Owned> { keys: List<List<S>>, pub readonly ranges: List<Range<S>> }
+pub type Division<S: Ordered + Copy + Owned> {
+  pub readonly keys: List<List<S>>,
+  pub readonly ranges: List<Range<S>>,
+}
+  claim @keys.is_sorted()
+  claim covers(@ranges, 0, @keys.size)
+  claim every range in @ranges { is_labeled(@keys, range) }
 
 pub type Refusal =
   // The key at this position is less than the one before it.
@@ -72,6 +80,8 @@ pub fn divide_keys<S: Ordered + Copy + Owned>(
   count: Count,
   tolerance: Percent = default_tolerance,
 ) -> Division<S> fails Refusal {
+  claim if succeeds { result.keys == old keys }
+
   for at in 1..keys.size {
     if keys[at] < keys[at - 1] { fail :unsorted(at) }
   }
@@ -82,19 +92,38 @@ pub fn divide_keys<S: Ordered + Copy + Owned>(
 
 // Returns the index of the range for any key, going by the labels alone. A key that falls between
 // two labels belongs to the earlier range, and one that's before them all belongs to the first.
-pub fn Division.find<S: Ordered + Owned>(self, key: [S]) -> Size {
+pub fn Division.find(self, key: [S]) -> Size {
+  claim result < @ranges.size
+
+  // An item's key leads to the range that holds the item.
+  claim every index, range in @ranges {
+    every at in range.start..range.end {
+      if @keys.get(at) == key { result == index }
+    }
+  }
+
+  proof labels_bound_keys(self)
+
   @ranges[1..].partition_point(range => range.label.first <= key)
 }
 
 // Replaces the range at `index` with `count` parts, whose sizes are within `tolerance` percent of
 // their own average. They are then `ranges[index..index + count]`. A refusal changes nothing.
-pub fn Division.subdivide<S: Ordered + Copy + Owned>(
+pub fn Division.subdivide(
   edit self,
   index: Size,
   count: Count,
   tolerance: Percent = default_tolerance,
 ) fails Refusal {
   require index < @ranges.size
+  claim @keys == old @keys
+  claim if succeeds {
+    @ranges.size == old @ranges.size + count - 1
+      and @ranges[..index] == (old @ranges)[..index]
+      and @ranges[index + count..] == (old @ranges)[index + 1..]
+  } else {
+    @ranges == old @ranges
+  }
 
   parts = ranges_between(@keys, @ranges[index].start, @ranges[index].end, count, tolerance)
   later = @ranges.split_off(index + 1)
@@ -111,6 +140,13 @@ fn ranges_between<S: Ordered + Copy + Owned>(
   count: Count,
   tolerance: Percent,
 ) -> List<Range<S>> fails Refusal {
+  require start <= end <= keys.size
+  proved require keys.is_sorted() and is_boundary(keys, start)
+  claim if succeeds { result.size == count and covers(result, start, end) }
+  claim if succeeds {
+    every range in result { is_labeled(keys, range) }
+  }
+
   bounds = choose_bounds(keys[start..end], count, tolerance)
   List.filled_by(count, i => {
     (from, to) = (start + bounds[i], start + bounds[i + 1])
@@ -118,8 +154,13 @@ fn ranges_between<S: Ordered + Copy + Owned>(
   })
 }
 
-fn choose_bounds<S: Ordered>(keys: [List<S>], count: Count, tolerance: Percent) -> List<Size>
-    fails Refusal {
+fn choose_bounds<S: Ordered + Copy + Owned>(
+  keys: [List<S>],
+  count: Count,
+  tolerance: Percent,
+) -> List<Size> fails Refusal {
+  claim if succeeds { is_allowed(keys, result, count, tolerance) }
+
   costs = List.filled_by(keys.size + 1, at => cut_cost(keys, at))
   different = costs.count(cost => cost is not none)
   if different < count { fail :too_few_keys(different) }

@@ -1,0 +1,65 @@
+// The terms that the package's claims are written in, and a law that follows from them. None of
+// this is compiled.
+
+part of spines
+
+// Items with equal keys are in the same range.
+pub proof fn equal_keys_stay_together<S: Ordered + Copy + Owned>(
+  division: Division<S>,
+  a: Size,
+  b: Size,
+) {
+  require a < division.keys.size, b < division.keys.size, division.keys[a] == division.keys[b]
+  claim every range in division.ranges { holds(range, a) == holds(range, b) }
+
+  prove every index, range in division.ranges {
+    if holds(range, a) { holds(range, b) }
+  } by {
+    stays_with(division, index, a, b)
+  }
+
+  prove every index, range in division.ranges {
+    if holds(range, b) { holds(range, a) }
+  } by {
+    stays_with(division, index, b, a)
+  }
+}
+
+pub spec fn holds<S: Owned>(range: Range<S>, at: Int) -> Bool { range.start <= at < range.end }
+
+// Whether the ranges run from `start` to `end` with no gap or overlap, and none of them is empty.
+pub spec fn covers<S: Owned>(ranges: [Range<S>], start: Int, end: Int) -> Bool {
+  ranges.size >= 1
+    and ranges[0].start == start
+    and ranges[ranges.size - 1].end == end
+    and (every range in ranges { start <= range.start < range.end <= end })
+    and every i in 1..ranges.size { ranges[i - 1].end == ranges[i].start }
+}
+
+// Whether a label's halves are prefixes of its range's first and last keys, and its first half
+// comes after the key before the range.
+pub spec fn is_labeled<S: Ordered + Copy + Owned>(keys: [List<S>], range: Range<S>) -> Bool {
+  range.start < range.end <= keys.size
+    and keys[range.start].starts_with(range.label.first)
+    and keys[range.end - 1].starts_with(range.label.last)
+    and (range.start == 0 or keys[range.start - 1] < range.label.first)
+}
+
+// Whether `bounds`, which has each range's start and then the last one's end, divides the keys into
+// `count` ranges that are within the tolerance, without separating equal keys.
+pub spec fn is_allowed<S: Ordered + Copy + Owned>(
+  keys: [List<S>],
+  bounds: [Size],
+  count: Count,
+  tolerance: Percent,
+) -> Bool {
+  bounds.size == count + 1
+    and bounds[0] == 0
+    and bounds[count] == keys.size
+    and (every i in 1..count + 1 {
+      sizes.is_within(bounds[i] - bounds[i - 1], keys.size, count, tolerance)
+    })
+    and every i in 1..count {
+      0 < bounds[i] < keys.size and keys[bounds[i] - 1] != keys[bounds[i]]
+    }
+}

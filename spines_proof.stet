@@ -1,0 +1,82 @@
+// The lemmas behind the claims in spines.stet.
+
+part of spines
+
+spec fn is_boundary<S: Ordered + Copy + Owned>(keys: [List<S>], at: Size) -> Bool {
+  at == 0 or (at < keys.size and keys[at - 1] < keys[at])
+}
+
+proof fn keys_rise<S: Ordered + Copy + Owned>(keys: [List<S>], i: Int, j: Int) {
+  require keys.is_sorted(), 0 <= i <= j < keys.size
+  decreases j - i
+  claim keys[i] <= keys[j]
+
+  if i < j { keys_rise(keys, i, j - 1) }
+}
+
+proof fn ranges_rise<S: Owned>(ranges: [Range<S>], end: Int, i: Int, j: Int) {
+  require covers(ranges, 0, end), 0 <= i < j < ranges.size
+  decreases j - i
+  claim ranges[i].end <= ranges[j].start
+
+  if i < j - 1 { ranges_rise(ranges, end, i, j - 1) }
+}
+
+// A key has reached the label of its own range and of each earlier one, and not of any later one.
+proof fn reaches_label<S: Ordered + Copy + Owned>(
+  division: Division<S>,
+  index: Int,
+  at: Int,
+  other: Int,
+) {
+  require 0 <= index < division.ranges.size, 1 <= other < division.ranges.size
+  require division.ranges[index].start <= at < division.ranges[index].end
+  claim (division.ranges[other].label.first <= division.keys[at]) == (other <= index)
+
+  (keys, ranges) = (division.keys, division.ranges)
+  start = ranges[other].start
+  prove is_labeled(keys, ranges[other])
+  if other <= index {
+    if other < index { ranges_rise(ranges, keys.size, other, index) }
+    keys_rise(keys, start, at)
+  } else {
+    ranges_rise(ranges, keys.size, index, other)
+    keys_rise(keys, at, start - 1)
+  }
+}
+
+proof fn labels_bound_keys<S: Ordered + Copy + Owned>(division: Division<S>) {
+  claim every index, range in division.ranges {
+    every at in range.start..range.end {
+      every other in 1..division.ranges.size {
+        (division.ranges[other].label.first <= division.keys[at]) == (other <= index)
+      }
+    }
+  } by {
+    reaches_label(division, index, at, other)
+  }
+}
+
+// A key outside a range is beyond one of its cuts, across which the keys differ.
+proof fn stays_with<S: Ordered + Copy + Owned>(
+  division: Division<S>,
+  index: Int,
+  inside: Size,
+  other: Size,
+) {
+  require 0 <= index < division.ranges.size,
+    holds(division.ranges[index], inside),
+    other < division.keys.size
+  claim if division.keys[inside] == division.keys[other] { holds(division.ranges[index], other) }
+
+  (keys, range) = (division.keys, division.ranges[index])
+  prove is_labeled(keys, range)
+  if other < range.start {
+    keys_rise(keys, other, range.start - 1)
+    keys_rise(keys, range.start, inside)
+  } else if other >= range.end {
+    prove is_labeled(keys, division.ranges[index + 1])
+    keys_rise(keys, inside, range.end - 1)
+    keys_rise(keys, range.end, other)
+  }
+}
