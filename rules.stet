@@ -63,3 +63,40 @@ pub spec fn is_allowed<S: Ordered + Copy + Owned>(
       0 < bounds[i] < keys.size and keys[bounds[i] - 1] != keys[bounds[i]]
     }
 }
+
+// The total length of the distinguishing prefixes at the cuts. Each is what the keys on either side
+// of its cut have in common, and one symbol more.
+pub spec fn total_length<S: Ordered + Copy + Owned>(keys: [List<S>], bounds: [Size]) -> Int {
+  range_list(1, bounds.size - 1).sum(i => prefix_length(keys, bounds[i]))
+}
+
+pub spec fn prefix_length<S: Ordered + Copy + Owned>(keys: [List<S>], at: Int) -> Int {
+  if 0 < at < keys.size { keys[at - 1].common_prefix(keys[at]).size + 1 } else { 0 }
+}
+
+// Whether there are `count` ranges, each within the tolerance, and no allowed cuts have shorter
+// distinguishing prefixes in all than the ones that start these ranges' labels.
+pub spec fn is_best<S: Ordered + Copy + Owned>(
+  keys: [List<S>],
+  ranges: [Range<S>],
+  count: Count,
+  tolerance: Percent,
+) -> Bool {
+  ranges.size == count
+    and (every range in ranges {
+      sizes.is_within(range.end - range.start, keys.size, count, tolerance)
+    })
+    and every other: List<Size> {
+      if is_allowed(keys, other, count, tolerance) {
+        ranges[1..].sum(range => range.label.first.size) <= total_length(keys, other)
+      }
+    }
+}
+
+pub spec fn is_impossible<S: Ordered + Copy + Owned>(
+  keys: [List<S>],
+  count: Count,
+  tolerance: Percent,
+) -> Bool {
+  every bounds: List<Size> { not is_allowed(keys, bounds, count, tolerance) }
+}

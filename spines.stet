@@ -80,7 +80,13 @@ pub fn divide_keys<S: Ordered + Copy + Owned>(
   count: Count,
   tolerance: Percent = default_tolerance,
 ) -> Division<S> fails Refusal {
-  claim if succeeds { result.keys == old keys }
+  claim if succeeds {
+    result.keys == old keys and is_best(old keys, result.ranges, count, tolerance)
+  }
+
+  claim if fails {
+    not (old keys).is_sorted() or is_impossible(old keys, count, tolerance)
+  }
 
   for at in 1..keys.size {
     if keys[at] < keys[at - 1] { fail :unsorted(at) }
@@ -116,13 +122,15 @@ pub fn Division.subdivide(
   tolerance: Percent = default_tolerance,
 ) fails Refusal {
   require index < @ranges.size
+  spec own_keys = (old @keys)[(old @ranges)[index].start..(old @ranges)[index].end]
   claim @keys == old @keys
   claim if succeeds {
     @ranges.size == old @ranges.size + count - 1
       and @ranges[..index] == (old @ranges)[..index]
       and @ranges[index + count..] == (old @ranges)[index + 1..]
+      and is_best(own_keys, @ranges[index..index + count], count, tolerance)
   } else {
-    @ranges == old @ranges
+    @ranges == old @ranges and is_impossible(own_keys, count, tolerance)
   }
 
   parts = ranges_between(@keys, @ranges[index].start, @ranges[index].end, count, tolerance)
@@ -147,11 +155,20 @@ fn ranges_between<S: Ordered + Copy + Owned>(
     every range in result { is_labeled(keys, range) }
   }
 
+  claim if succeeds {
+    is_best(keys[start..end], result, count, tolerance)
+  } else {
+    is_impossible(keys[start..end], count, tolerance)
+  }
+
   bounds = choose_bounds(keys[start..end], count, tolerance)
-  List.filled_by(count, i => {
+  ranges = List.filled_by(count, i => {
     (from, to) = (start + bounds[i], start + bounds[i + 1])
     Range { start: from, end: to, label: labels.label_of(keys, from, to) }
   })
+
+  proof labels_add_up(keys[start..end], bounds, ranges, count)
+  ranges
 }
 
 fn choose_bounds<S: Ordered + Copy + Owned>(
@@ -160,14 +177,29 @@ fn choose_bounds<S: Ordered + Copy + Owned>(
   tolerance: Percent,
 ) -> List<Size> fails Refusal {
   claim if succeeds { is_allowed(keys, result, count, tolerance) }
+  claim every other: List<Size> {
+    if is_allowed(keys, other, count, tolerance) {
+      succeeds and total_length(keys, result) <= total_length(keys, other)
+    }
+  }
 
   costs = List.filled_by(keys.size + 1, at => cut_cost(keys, at))
   different = costs.count(cost => cost is not none)
+  prove every other: List<Size> {
+    if is_allowed(keys, other, count, tolerance) { count <= different }
+  } by {
+    each_range_has_an_end(keys, costs, other, count, tolerance, count)
+  }
+
   if different < count { fail :too_few_keys(different) }
 
   allowed = sizes.allowed_sizes(keys.size, count, tolerance)
-  cuts.cheapest_bounds(cuts.Problem { costs, count, sizes: allowed })
-    else fail :too_uneven(unevenness.least_needed(costs, count))
+  problem = cuts.Problem { costs, count, sizes: allowed }
+  prove every bounds: List<Size> { agrees(keys, problem, bounds, tolerance) } by {
+    same_problem(keys, problem, bounds, tolerance)
+  }
+
+  cuts.cheapest_bounds(problem) else fail :too_uneven(unevenness.least_needed(costs, count))
 }
 
 // The length of the distinguishing prefix for a range that ends at this position, or none if no

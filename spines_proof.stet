@@ -80,3 +80,87 @@ proof fn stays_with<S: Ordered + Copy + Owned>(
     keys_rise(keys, range.end, other)
   }
 }
+
+spec fn are_costs<S: Ordered + Copy + Owned>(keys: [List<S>], costs: [Size?]) -> Bool {
+  costs.size == keys.size + 1 and every at, cost in costs {
+    if at == 0 or (at < keys.size and keys[at - 1] == keys[at]) {
+      cost is none
+    } else {
+      cost is some(length) and length == prefix_length(keys, at)
+    }
+  }
+}
+
+// The first `done` ranges end at as many different places, so there are that many different keys.
+proof fn each_range_has_an_end<S: Ordered + Copy + Owned>(
+  keys: [List<S>],
+  costs: [Size?],
+  bounds: [Size],
+  count: Count,
+  tolerance: Percent,
+  done: Int,
+) {
+  require are_costs(keys, costs), is_allowed(keys, bounds, count, tolerance), 0 <= done <= count
+  claim costs[..bounds[done] + 1].count(cost => cost is not none) >= done
+
+  if done > 0 {
+    each_range_has_an_end(keys, costs, bounds, count, tolerance, done - 1)
+    prove bounds[done - 1] < bounds[done] and costs[bounds[done]] is not none
+  }
+}
+
+// Whether the search and the rules say the same of these bounds.
+spec fn agrees<S: Ordered + Copy + Owned>(
+  keys: [List<S>],
+  problem: cuts.Problem,
+  bounds: [Size],
+  tolerance: Percent,
+) -> Bool {
+  is_solution = cuts.is_solution(problem, bounds)
+  is_solution == is_allowed(keys, bounds, problem.count, tolerance)
+    and (not is_solution or cuts.total_cost(problem, bounds) == total_length(keys, bounds))
+}
+
+proof fn same_problem<S: Ordered + Copy + Owned>(
+  keys: [List<S>],
+  problem: cuts.Problem,
+  bounds: [Size],
+  tolerance: Percent,
+) {
+  require are_costs(keys, problem.costs)
+  require every size in 0..keys.size + 1 {
+    (problem.sizes.min <= size <= problem.sizes.max)
+      == sizes.is_within(size, keys.size, problem.count, tolerance)
+  }
+
+  claim agrees(keys, problem, bounds, tolerance)
+
+  if cuts.is_solution(problem, bounds) { same_costs(keys, problem, bounds, problem.count) }
+}
+
+proof fn same_costs<S: Ordered + Copy + Owned>(
+  keys: [List<S>],
+  problem: cuts.Problem,
+  bounds: [Size],
+  done: Int,
+) {
+  require are_costs(keys, problem.costs), cuts.is_solution(problem, bounds), 0 <= done < bounds.size
+  claim cuts.cost_up_to(problem, bounds, done)
+    == range_list(1, done + 1).sum(i => prefix_length(keys, bounds[i]))
+
+  if done > 0 { same_costs(keys, problem, bounds, done - 1) }
+}
+
+proof fn labels_add_up<S: Ordered + Copy + Owned>(
+  keys: [List<S>],
+  bounds: [Size],
+  ranges: [Range<S>],
+  done: Int,
+) {
+  require bounds.size == ranges.size + 1, 1 <= done <= ranges.size
+  require every i in 1..ranges.size { ranges[i].label.first.size == prefix_length(keys, bounds[i]) }
+  claim ranges[1..done].sum(range => range.label.first.size)
+    == range_list(1, done).sum(i => prefix_length(keys, bounds[i]))
+
+  if done > 1 { labels_add_up(keys, bounds, ranges, done - 1) }
+}
