@@ -78,8 +78,7 @@ fn bounds_from(problem: Problem, row: Row, goal: Goal) -> List<Size>? {
   middle = (row.count + goal.count) / 2
   later = try bounds_from(problem, advance(problem, row, middle, goal), goal)
   proof right_for_nearer_goal(problem, row, Goal { count: middle, end: later[0] }, goal)
-  earlier = bounds_from(problem, row, Goal { count: middle, end: later[0] })
-    else panic("a position that has a score can be reached")
+  earlier = bounds_from(problem, row, Goal { count: middle, end: later[0] }) else never
   earlier + later[1..]
 }
 

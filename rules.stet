@@ -1,7 +1,20 @@
-// The terms that the package's claims are written in, and a law that follows from them. None of
+// The terms that the package's claims are written in, and the laws that follow from them. None of
 // this is compiled.
 
 part of spines
+
+// Every item is in a range, and in only one.
+pub proof fn each_item_has_one_range<S: Ordered + Copy + Owned>(division: Division<S>, at: Size) {
+  require at < division.keys.size
+  claim any range in division.ranges { holds(range, at) }
+  claim every j, later in division.ranges {
+    every i in 0..j { not (holds(division.ranges[i], at) and holds(later, at)) }
+  } by {
+    ranges_rise(division.ranges, division.keys.size, i, j)
+  }
+
+  no_gaps(division.ranges, division.keys.size, at, division.ranges.size - 1)
+}
 
 // Items with equal keys are in the same range.
 pub proof fn equal_keys_stay_together<S: Ordered + Copy + Owned>(

@@ -22,6 +22,13 @@ proof fn ranges_rise<S: Owned>(ranges: [Range<S>], end: Int, i: Int, j: Int) {
   if i < j - 1 { ranges_rise(ranges, end, i, j - 1) }
 }
 
+proof fn no_gaps<S: Owned>(ranges: [Range<S>], end: Int, at: Int, last: Int) {
+  require covers(ranges, 0, end), 0 <= last < ranges.size, 0 <= at < ranges[last].end
+  claim any range in ranges { holds(range, at) }
+
+  if at < ranges[last].start { no_gaps(ranges, end, at, last - 1) }
+}
+
 // A key has reached the label of its own range and of each earlier one, and not of any later one.
 proof fn reaches_label<S: Ordered + Copy + Owned>(
   division: Division<S>,
