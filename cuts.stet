@@ -77,7 +77,6 @@ fn bounds_from(problem: Problem, row: Row, goal: Goal) -> List<Size>? {
 
   middle = (row.count + goal.count) / 2
   later = try bounds_from(problem, advance(problem, row, middle, goal), goal)
-  proof right_for_nearer_goal(problem, row, Goal { count: middle, end: later[0] }, goal)
   earlier = bounds_from(problem, row, Goal { count: middle, end: later[0] }) else never
   earlier + later[1..]
 }
@@ -88,11 +87,7 @@ fn advance(problem: Problem, row: Row, count: Size, goal: Goal) -> Row {
   claim result.count == count and is_right(problem, result, goal)
 
   var current = next_row(problem, row, goal)
-  while current.count < count {
-    invariant current.count <= count and is_right(problem, current, goal)
-
-    current = next_row(problem, current, goal)
-  }
+  while current.count < count { current = next_row(problem, current, goal) }
 
   current
 }
@@ -123,6 +118,7 @@ fn next_row(problem: Problem, row: Row, goal: Goal) -> Row {
     )
   }
 
+  // The positions that are left out couldn't have had a score, or can't lead to the goal.
   prove every end: Int {
     if leads_to(problem, count, end, goal) and not (first <= end <= last) {
       least(problem, count, end) is none

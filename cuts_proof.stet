@@ -92,16 +92,10 @@ proof fn window_is_least(problem: Problem, row: Row, goal: Goal, end: Int, best:
   }
 
   (low, high) = (end - problem.sizes.max, end - problem.sizes.min)
-  prove every start in low..high + 1 { row.cost(start) == least(problem, row.count, start) }
   least_between_is_met(problem, row.count, low, high)
   if best is some(index) {
     none_between_is_less(problem, row.count, low, high, row.first + index)
   }
-}
-
-proof fn right_for_nearer_goal(problem: Problem, row: Row, nearer: Goal, goal: Goal) {
-  require is_right(problem, row, goal), leads_to(problem, nearer.count, nearer.end, goal)
-  claim is_right(problem, row, nearer)
 }
 
 proof fn none_is_cheaper(problem: Problem, bounds: [Size], count: Int) {

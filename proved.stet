@@ -13,8 +13,6 @@ fn is_found<S: Ordered + Copy + Owned>(keys: [List<S>], session: Session) -> Boo
   if at >= keys.size { return true }
   var division = spines.divide_keys(keys, first.count, first.tolerance) catch _ { return true }
   for (index, request) in subdivisions {
-    invariant division.keys == keys
-
     if index >= division.ranges.size { continue }
     division.subdivide(index, request.count, request.tolerance) catch _ { continue }
   }

@@ -30,12 +30,6 @@ pub proof fn equal_keys_stay_together<S: Ordered + Copy + Owned>(
   } by {
     stays_with(division, index, a, b)
   }
-
-  prove every index, range in division.ranges {
-    if holds(range, b) { holds(range, a) }
-  } by {
-    stays_with(division, index, b, a)
-  }
 }
 
 pub spec fn holds<S: Owned>(range: Range<S>, at: Int) -> Bool { range.start <= at < range.end }

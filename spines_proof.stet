@@ -43,13 +43,7 @@ proof fn reaches_label<S: Ordered + Copy + Owned>(
   (keys, ranges) = (division.keys, division.ranges)
   start = ranges[other].start
   prove is_labeled(keys, ranges[other])
-  if other <= index {
-    if other < index { ranges_rise(ranges, keys.size, other, index) }
-    keys_rise(keys, start, at)
-  } else {
-    ranges_rise(ranges, keys.size, index, other)
-    keys_rise(keys, at, start - 1)
-  }
+  if other <= index { keys_rise(keys, start, at) } else { keys_rise(keys, at, start - 1) }
 }
 
 proof fn labels_bound_keys<S: Ordered + Copy + Owned>(division: Division<S>) {
@@ -77,7 +71,6 @@ proof fn stays_with<S: Ordered + Copy + Owned>(
   claim if division.keys[inside] == division.keys[other] { holds(division.ranges[index], other) }
 
   (keys, range) = (division.keys, division.ranges[index])
-  prove is_labeled(keys, range)
   if other < range.start {
     keys_rise(keys, other, range.start - 1)
     keys_rise(keys, range.start, inside)
@@ -112,7 +105,6 @@ proof fn each_range_has_an_end<S: Ordered + Copy + Owned>(
 
   if done > 0 {
     each_range_has_an_end(keys, costs, bounds, count, tolerance, done - 1)
-    prove bounds[done - 1] < bounds[done] and costs[bounds[done]] is not none
   }
 }
 

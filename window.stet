@@ -22,8 +22,6 @@ pub fn least_indexes<T: Ordered + Plain>(
     invariant next <= max(from + width, 0) and is_queue(values, queue, head, from, next)
 
     while next < min(from + width, values.size) {
-      invariant next <= max(from + width, 0) and is_queue(values, queue, head, from, next)
-
       if values[next] is some(value) { enqueue(edit queue, head, Candidate { index: next, value }) }
 
       next += 1
@@ -49,13 +47,7 @@ fn enqueue<T: Ordered + Plain>(edit queue: List<Candidate<T>>, head: Size, new: 
   claim every k in queue.size - 1..old queue.size { new.value < (old queue)[k].value }
   claim queue.size - 1 == head or queue[queue.size - 2].value <= new.value
 
-  while queue.size > head and new.value < queue[queue.size - 1].value {
-    invariant head <= queue.size <= old queue.size
-    invariant every k in 0..queue.size { queue[k] == (old queue)[k] }
-    invariant every k in queue.size..old queue.size { new.value < (old queue)[k].value }
-
-    _ = queue.pop()
-  }
+  while queue.size > head and new.value < queue[queue.size - 1].value { _ = queue.pop() }
 
   queue.push(new)
 }
