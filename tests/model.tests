@@ -48,6 +48,17 @@ fn least_total_length(keys: [List<u8>], count: Int, tolerance: Int) -> Int? {
   totals.min()
 }
 
+// The shortest prefix of `last_key` that tells it from the next key and doesn't come before the
+// label's first half, or all of it if there is none.
+fn shortest_last_half(first_half: [u8], last_key: [u8], next_key: [u8]) -> [u8] {
+  for size in 1..last_key.size {
+    prefix = last_key[..size]
+    if not next_key.starts_with(prefix) and first_half <= prefix { return prefix }
+  }
+
+  last_key
+}
+
 // Checks what has to hold of any division, however it was made.
 fn check_ranges(division: Division<u8>, keys: Keys) {
   var next = 0
@@ -59,7 +70,10 @@ fn check_ranges(division: Division<u8>, keys: Keys) {
     expect keys[start..end].all(key => division.find(key) == index)
     expect keys[start].starts_with(label.first) and keys[end - 1].starts_with(label.last)
     expect label.first <= label.last
-    if start > 0 {
+    expect label.last == shortest_last_half(label.first, keys[end - 1], keys.get(end) else [])
+    if start == 0 {
+      expect label.first == keys[0].first_items(1)
+    } else {
       expect label.first.size == distinguishing_length(keys[start - 1], keys[start])
       expect division.ranges[index - 1].label.last < label.first
     }
