@@ -17,3 +17,12 @@
 4. No other cuts within my tolerance have a smaller total length of distinguishing prefixes.
 5. My request is refused only if my items are out of order, or no cuts can meet it.
 6. Subdividing a range leaves the other ranges as they were, and keeps these rules among its parts.
+
+## Other rules
+- Of equally short cuts, those win whose total distance from perfectly even cuts is least.
+- A label's last half is the shortest prefix that tells the range's last key from the next one. It
+  grows if it would otherwise come before the first half: "Del to Dy", and not "Del to D".
+- A key that the next key starts with is shown whole, so "A to Ann" may be followed by "Anna to B".
+- The first label starts, and the last one ends, with a single symbol unless it would run backward.
+- An empty key is allowed. It comes first, and its half of a label is empty.
+- Labels aren't made longer to end on a whole grapheme. To get that, use graphemes as the symbols.

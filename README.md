@@ -1,3 +1,96 @@
 # spines
 Divides a sorted list into similar-sized ranges with the shortest labels that tell them apart, like
-the spines of an encyclopedia.
+the spines of an encyclopedia. It cuts where neighboring keys part earliest, so a directory gets tabs
+such as "Ca to Del" and not "Calloway to Delacroix".
+
+Add it to a program with `stet add PATH/TO/THIS/FOLDER you/spines`.
+
+```stet
+import you/spines
+
+fn main() {
+  towns: List<Text> = ["Acton", "Bath", "Cadiz", "Calais", "Camden", "Delhi", "Delphi", "Derby"]
+
+  // Two ranges, whose sizes may be 25% from the average.
+  var tabs = spines.divide_text(towns, town => town, count: 2, tolerance: 25)
+  for range in tabs.ranges {
+    Console.print("{range.label.text()}: {towns[range.start..range.end].join(", ")}")
+  }
+
+  Console.print("Cairo belongs in tab {tabs.find("Cairo".char_list())}")
+
+  tabs.subdivide(0, count: 2)
+  Console.print(tabs.ranges.map(range => range.label.text()).join(" | "))
+}
+```
+```text
+A to C: Acton, Bath, Cadiz, Calais, Camden
+D: Delhi, Delphi, Derby
+Cairo belongs in tab 0
+A to B | C | D
+```
+demo/main.stet is a longer example, whose key ignores case. Sorting, dividing and looking up must all
+use the same key, and labels are prefixes of that key.
+
+## Calls
+| Call | What it does |
+|-|-|
+| `divide(items, key, count, tolerance)` | Returns a `Division` of exactly `count` ranges. `key` gives an item's list of symbols, of any ordered type, such as digits or words. |
+| `divide_text(items, key, count, tolerance)` | The same, for a key that's text. Its symbols are Unicode code points, in the order of `<`. |
+| `divide_keys(keys, count, tolerance)` | The same, for a list of the keys themselves. |
+| `division.ranges` | The ranges, in order. Each has `start`, `end`, `size()` and `label`, and holds `items[start..end]`. |
+| `division.find(key)` | Returns the index of the range for any key: the last one whose `label.first` isn't after the key, or else 0. Code that has only the labels can do the same. |
+| `division.subdivide(index, count, tolerance)` | Replaces one range with `count` parts, which are then `ranges[index..index + count]`. |
+| `label.first`, `label.last` | Prefixes of the range's first and last keys. |
+| `label.text(between)` | Writes "Ca to Del", or just "D" if the halves are the same. `between` is " to " unless you give one. |
+
+`tolerance` is how far a range's size may be from the average, as a percentage of the average. It is
+20 unless you give one. The whole numbers on either side of the average are always allowed, and a
+range is never empty. A `count` below 1, a negative `tolerance` or an `index` that no range has is
+the caller's mistake, and panics.
+
+## Refusals
+The package never quietly gives you something other than you asked for. It fails with a `Refusal`,
+which says what would be accepted.
+
+| Refusal | Meaning |
+|-|-|
+| `:unsorted(position)` | That key is less than the one before it. |
+| `:too_few_keys(found)` | There are only that many different keys, and each range needs its own. For an empty list it is 0. |
+| `:too_uneven(needed)` | Equal keys leave no cuts within the tolerance. `needed` is the least tolerance that works. |
+
+To settle for the most even ranges that equal keys allow, ask again:
+```stet
+tabs = spines.divide_text(towns, town => town, 2, 0) catch :too_uneven(needed) {
+  spines.divide_text(towns, town => town, 2, needed)
+}
+```
+
+## Speed
+Time grows with the number of items times the number of ranges, and is less with a tight tolerance.
+Memory grows only with the list, whose keys a `Division` keeps. At the default tolerance, 20,000 keys
+took 2 ms for 12 ranges and 30 ms for 400. A million took 0.3 s for 12 ranges, and 5 s for 1,000. For
+many thousands of ranges, it is far quicker to make a few and subdivide them.
+
+## What's proved
+These are proved of `divide_keys`, `find` and `subdivide`, for symbols that are Chars, bytes, Ints or
+Texts. rules.stet defines the terms.
+- Looking up an item's key leads to the range that holds it, also after any subdivisions.
+- Every item is in exactly one range, and items with equal keys are in the same one.
+- There are as many ranges as you asked for, and each one's size is within the tolerance.
+- No other such cuts have a smaller total length of distinguishing prefixes. A cut's prefix is the
+  `label.first` of the range after it, which is the shortest that tells its key from the one before.
+- A request is refused only if the keys are out of order, or no such cuts exist.
+- Subdividing keeps these rules among the parts, and leaves the other ranges as they were. If it is
+  refused, nothing changes.
+- A label's halves are prefixes of its range's first and last keys.
+
+The proofs are about calls that return. Some tests of indexes and overflow remain at run time.
+
+## What's only tested
+- That `divide` and `divide_text` pass on the right keys, and what `label.text` writes.
+- That `label.last`, and the first range's `label.first`, are as short as they can be.
+- Which refusal is given, and the number in it.
+- That the most even cuts win a tie.
+
+The tests compare short lists with a model that tries every set of cuts, and divide 20,000 names.
