@@ -87,8 +87,7 @@ fn advance(problem: Problem, row: Row, count: Size, goal: Goal) -> Row {
   claim result.count == count and is_right(problem, result, goal)
 
   var current = next_row(problem, row, goal)
-  while current.count < count { current = next_row(problem, current, goal) }
-
+  for _ in current.count..count { current = next_row(problem, current, goal) }
   current
 }
 
