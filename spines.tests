@@ -81,3 +81,29 @@ test "labels of text are made of whole characters" {
   expect division.ranges[1].label.text("–") == "Ån–Ö"
   expect names.map(name => division.find(name.char_list())) == [0, 0, 1, 1, 2, 2]
 }
+
+// Two runs of equal keys, 200 in all. Each key past 100 in the first is 1% more than the average.
+fn two_runs(first_size: Size) -> List<Text> {
+  List.filled_by(200, at => if at < first_size { "a" } else { "b" })
+}
+
+test "the tolerance is 20 unless one is given" {
+  expect default_tolerance == 20
+
+  (within, beyond) = (two_runs(120), two_runs(121))
+  expect divide_text(within, word => word, 2).ranges[0].size() == 120
+  expect divide_text(beyond, word => word, 2) fails :too_uneven(21)
+  expect divide(within, word => word.char_list(), 2).ranges[0].size() == 120
+  expect divide(beyond, word => word.char_list(), 2) fails :too_uneven(21)
+  expect divide_keys(within.map(word => word.char_list()), 2).ranges[0].size() == 120
+  expect divide_keys(beyond.map(word => word.char_list()), 2) fails :too_uneven(21)
+}
+
+test "a subdivision's tolerance is 20 unless one is given" {
+  var within = divide_text(two_runs(120), word => word, 1)
+  within.subdivide(0, 2)
+  expect within.ranges.map(range => range.size()) == [120, 80]
+
+  var beyond = divide_text(two_runs(121), word => word, 1)
+  expect beyond.subdivide(0, 2) fails :too_uneven(21)
+}
