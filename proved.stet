@@ -5,13 +5,18 @@ import ./spines { Count, Percent }
 pub data Request { count: Count, tolerance: Percent }
 pub data Session { at: Size, first: Request, subdivisions: List<(Size, Request)> }
 
+pub data Item<Key: Owned> { id: Int, key: Key }
+
 // An item's key leads to its range after a division and any subdivisions, including refused ones.
-fn is_found<S: Ordered + Copy + Owned>(keys: [List<S>], session: Session) -> Bool {
+fn is_found<S: Ordered + Copy + Owned>(items: [Item<List<S>>], session: Session) -> Bool {
   claim result
 
   Session { at, first, subdivisions } = session
-  if at >= keys.size { return true }
-  var division = spines.divide_keys(keys, first.count, first.tolerance) catch _ { return true }
+  if at >= items.size { return true }
+  var division = spines.divide(items, item => item.key, first.count, first.tolerance) catch _ {
+    return true
+  }
+
   for (index, request) in subdivisions {
     if index >= division.ranges.size { continue }
     division.subdivide(index, request.count, request.tolerance) catch _ { continue }
@@ -19,12 +24,24 @@ fn is_found<S: Ordered + Copy + Owned>(keys: [List<S>], session: Session) -> Boo
 
   proof spines.each_item_has_one_range(division, at)
   proof spines.equal_keys_stay_together(division, at, at)  // This has it proved for S.
-  range = division.ranges[division.find(keys[at])]
+  range = division.ranges[division.find(items[at].key)]
   range.start <= at < range.end
 }
 
-// A generic function's claims are proved for the types that it's called with.
-pub fn with_chars(keys: [List<Char>], session: Session) -> Bool { is_found(keys, session) }
-pub fn with_bytes(keys: [List<u8>], session: Session) -> Bool { is_found(keys, session) }
-pub fn with_numbers(keys: [List<Int>], session: Session) -> Bool { is_found(keys, session) }
-pub fn with_words(keys: [List<Text>], session: Session) -> Bool { is_found(keys, session) }
+// The same for a key that's text, which is looked up by its characters.
+pub fn text_is_found(items: [Item<Text>], at: Size, request: Request) -> Bool {
+  claim result
+
+  if at >= items.size { return true }
+  Request { count, tolerance } = request
+  division = spines.divide_text(items, item => item.key, count, tolerance) catch _ { return true }
+  proof spines.each_item_has_one_range(division, at)
+  range = division.ranges[division.find(items[at].key.char_list())]
+  range.start <= at < range.end
+}
+
+// A generic function's claims are proved for the types and closures that it's called with.
+pub fn with_chars(items: [Item<List<Char>>], session: Session) -> Bool { is_found(items, session) }
+pub fn with_bytes(items: [Item<List<u8>>], session: Session) -> Bool { is_found(items, session) }
+pub fn with_numbers(items: [Item<List<Int>>], session: Session) -> Bool { is_found(items, session) }
+pub fn with_words(items: [Item<List<Text>>], session: Session) -> Bool { is_found(items, session) }

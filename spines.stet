@@ -60,6 +60,13 @@ pub fn divide<Item, S: Ordered + Copy + Owned>(
   count: Count,
   tolerance: Percent = default_tolerance,
 ) -> Division<S> fails Refusal {
+  spec keys = items.map(key)
+  claim if succeeds {
+    result.keys == keys and is_best(keys, result.ranges, count, tolerance)
+  } else {
+    not keys.is_sorted() or is_impossible(keys, count, tolerance)
+  }
+
   divide_keys(items.map(key), count, tolerance)
 }
 
@@ -71,6 +78,13 @@ pub fn divide_text<Item>(
   count: Count,
   tolerance: Percent = default_tolerance,
 ) -> Division<Char> fails Refusal {
+  spec keys = items.map(item => key(item).char_list())
+  claim if succeeds {
+    result.keys == keys and is_best(keys, result.ranges, count, tolerance)
+  } else {
+    not keys.is_sorted() or is_impossible(keys, count, tolerance)
+  }
+
   divide(items, item => key(item).char_list(), count, tolerance)
 }
 

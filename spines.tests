@@ -107,3 +107,37 @@ test "a subdivision's tolerance is 20 unless one is given" {
   var beyond = divide_text(two_runs(121), word => word, 1)
   expect beyond.subdivide(0, 2) fails :too_uneven(21)
 }
+
+test "the whole of a long key counts" {
+  stem = "é".repeat(each(16, 300, 70_000))
+  names: List<Text> = ["{stem}a", "{stem}b"]
+  keys = names.map(name => name.char_list())
+  for division in [divide_text(names, name => name, 2), divide(keys, key => key, 2)] {
+    expect division.keys == keys
+    expect division.ranges[1].label.text() == "{stem}b"
+    expect keys.map(key => division.find(key)) == [0, 1]
+  }
+}
+
+test "any texts that are sorted by < can each have a range" (texts: List<Text>) {
+  // In UTF-16's order, the last two of these would be the other way around.
+  var names = (texts + ["", " A", "a ", "\u{FF5E}", "\u{1F600}"]).sorted()
+  names.dedup()
+  division = divide_text(names, name => name, names.size, 0)
+  for at, name in names { expect division.find(name.char_list()) == at }
+}
+
+test "each item is asked for its key once" {
+  var asked = List<Int>()
+  _ = divide([3, 5, 8], n => {
+    asked.push(n)
+    [n]
+  }, 2)
+
+  _ = divide_text([1, 2], n => {
+    asked.push(n)
+    "{n}"
+  }, 2)
+
+  expect asked == [3, 5, 8, 1, 2]
+}
