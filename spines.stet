@@ -115,6 +115,14 @@ pub fn divide_keys<S: Ordered + Copy + Owned>(
 pub fn Division.find(self, key: [S]) -> Size {
   claim result < @ranges.size
 
+  // It's the last range whose label doesn't start after the key, or else the first range.
+  claim result == 0 or @ranges[result].label.first <= key
+  claim every later in result + 1..@ranges.size { key < @ranges[later].label.first }
+
+  // A new item with this key could go in that range, and the list would still be in order.
+  claim every at in 0..@ranges[result].start { @keys[at] < key }
+  claim every at in @ranges[result].end..@keys.size { key < @keys[at] }
+
   // An item's key leads to the range that holds the item.
   claim every index, range in @ranges {
     every at in range.start..range.end {
@@ -123,8 +131,15 @@ pub fn Division.find(self, key: [S]) -> Size {
   }
 
   proof labels_bound_keys(self)
+  proof labels_rise(self)
+  proof labels_split_keys(self)
 
-  @ranges[1..].partition_point(range => range.label.first <= key)
+  found = @ranges[1..].partition_point(range => range.label.first <= key)
+  prove if found + 1 < @ranges.size {
+    @ranges[found].end == @ranges[found + 1].start and key < @ranges[found + 1].label.first
+  }
+
+  found
 }
 
 // Replaces the range at `index` with `count` parts, whose sizes are within `tolerance` percent of

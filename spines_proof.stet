@@ -58,6 +58,34 @@ proof fn labels_bound_keys<S: Ordered + Copy + Owned>(division: Division<S>) {
   }
 }
 
+proof fn labels_rise<S: Ordered + Copy + Owned>(division: Division<S>) {
+  claim every j in 1..division.ranges.size {
+    every i in 1..j {
+      division.ranges[i].label.first < division.ranges[j].label.first
+    }
+  } by {
+    reaches_label(division, i, division.ranges[i].start, i)
+    reaches_label(division, i, division.ranges[i].start, j)
+  }
+}
+
+// A label's first half comes after the keys of the earlier ranges, and after no others.
+proof fn labels_split_keys<S: Ordered + Copy + Owned>(division: Division<S>) {
+  claim every index in 1..division.ranges.size {
+    every at, key in division.keys {
+      (key < division.ranges[index].label.first) == (at < division.ranges[index].start)
+    }
+  } by {
+    (keys, range) = (division.keys, division.ranges[index])
+    prove is_labeled(keys, range)
+    if at < range.start {
+      keys_rise(keys, at, range.start - 1)
+    } else {
+      keys_rise(keys, range.start, at)
+    }
+  }
+}
+
 // A key outside a range is beyond one of its cuts, across which the keys differ.
 proof fn stays_with<S: Ordered + Copy + Owned>(
   division: Division<S>,

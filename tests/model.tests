@@ -59,6 +59,11 @@ fn shortest_last_half(first_half: [u8], last_key: [u8], next_key: [u8]) -> [u8] 
   last_key
 }
 
+// What a reader would do with only the labels.
+fn range_by_labels(ranges: [Range<u8>], key: [u8]) -> Int {
+  ranges.find_last_where(range => range.label.first <= key) else 0
+}
+
 // Checks what has to hold of any division, however it was made.
 fn check_ranges(division: Division<u8>, keys: Keys) {
   var next = 0
@@ -146,4 +151,16 @@ test "a subdivision is as short as the best of all cuts, and leaves the other ra
   }
 
   expect 150 < subdivided < 450  // Both outcomes were tried.
+}
+
+test "a key that no item has leads where the labels say" (seed: u32) {
+  var rng = random.new(seed)
+  keys = random_keys(edit rng, 24)
+  var division = spines.divide_keys(keys, 1)
+  division.subdivide(0, 1 + rng.below(Set.of(keys).size), 10_000)
+  for _ in 0..50 {
+    // These are longer than the items' keys, and have a letter that those lack.
+    key = List.filled_by(rng.below(12), _ => u8(rng.below(4)))
+    expect division.find(key) == range_by_labels(division.ranges, key)
+  }
 }
