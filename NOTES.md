@@ -19,7 +19,9 @@
 6. Subdividing a range leaves the other ranges as they were, and keeps these rules among its parts.
 
 ## Other rules
-- Of equally short cuts, those win whose total distance from perfectly even cuts is least.
+- Of equally short cuts, those win whose total distance from perfectly even cuts is least. That may
+  not hold once items × ranges × ranges passes 2^63, which takes over two million items. The cuts
+  are then still the shortest.
 - A label's last half is the shortest prefix that tells the range's last key from the next one. It
   grows if it would otherwise come before the first half: "Del to Dy", and not "Del to D".
 - A key that the next key starts with is shown whole, so "A to Ann" may be followed by "Anna to B".

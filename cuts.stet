@@ -14,6 +14,8 @@ import ./window
 pub data Problem { costs: List<Size?>, count: Count, sizes: Sizes } where costs.size >= 1
 
 // Drift only breaks ties. It adds up how far each cut is from where equal ranges would put it.
+// Millions of ranges can take it past the largest Int, so it stops there. That can only lose a
+// tie-break, and an i128 would make the search up to 30% slower.
 type Score { cost: Int, drift: Int }
 Score is Ordered
 
@@ -132,8 +134,9 @@ fn next_row(problem: Problem, row: Row, goal: Goal) -> Row {
 // Adds to a score the range that makes it `count` ranges, and ends at `end`.
 fn extended(problem: Problem, before: Score?, count: Size, end: Size) -> Score? {
   Score { cost, drift } = try before
-  off_center = (end * problem.count - count * (problem.costs.size - 1)).abs()
-  Score { cost: cost + try problem.costs[end], drift: drift + off_center }
+  here = end.saturating_mul(problem.count)
+  center = count.saturating_mul(problem.costs.size - 1)
+  Score { cost: cost + try problem.costs[end], drift: drift.saturating_add((here - center).abs()) }
 }
 
 // For each of several neighboring ends, the index of the best score that's an allowed size before

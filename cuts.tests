@@ -17,6 +17,12 @@ test "there is no answer if the only cut of the right size is forbidden" {
   expect cheapest_bounds(problem_of([none, 1, none, 1, 0], 2, 2, 2)) is none
 }
 
+test "a score that has drifted too far for an Int still counts its cost" {
+  problem = problem_of(List.filled(13, some(1)), 3, 1, 12)
+  before = Score { cost: 7, drift: Int.max_value() - 1 }
+  expect extended(problem, before, 2, 11) == Score { cost: 8, drift: Int.max_value() }
+}
+
 // The cost and drift of one range, if it's allowed and is the `number`th.
 fn step(problem: Problem, number: Int, start: Int, end: Int) -> (Int, Int)? {
   if not (problem.sizes.min <= end - start <= problem.sizes.max) { return none }
