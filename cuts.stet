@@ -11,7 +11,7 @@ import ./window
 
 // `costs` has an entry for each position, from 0 to the number of items. It's what it costs to end
 // a range there, or none if no range may.
-pub data Problem { costs: List<Size?>, count: Count, sizes: Sizes } where costs.size >= 1
+pub data Problem { costs: List<Size?>, count: Count, sizes: Sizes } where count < costs.size
 
 // Drift only breaks ties. It adds up how far each cut is from where equal ranges would put it.
 // Millions of ranges can take it past the largest Int, so it stops there. That can only lose a
@@ -20,7 +20,7 @@ type Score { cost: Int, drift: Int }
 Score is Ordered
 
 // The scores of `count` ranges that end at each position from `first` on.
-type Row { count: Size, first: Int, scores: List<Score?> }
+type Row { count: Size, first: Size, scores: List<Score?> }
 
 // A cell of the table that the search has to reach: `count` ranges that finish at `end`.
 type Goal { count: Size, end: Size }
@@ -28,6 +28,7 @@ type Goal { count: Size, end: Size }
 // Returns the position at which each range starts and then the one at which the last ends, or none
 // if the problem has no solution.
 pub fn cheapest_bounds(problem: Problem) -> List<Size>? {
+  claim never panics except [add_cost, "deep recursion"]
   claim if result is some(bounds) { is_solution(problem, bounds) }
   claim every other: List<Size> {
     if is_solution(problem, other) {
@@ -59,6 +60,7 @@ fn bounds_from(problem: Problem, row: Row, goal: Goal) -> List<Size>? {
   decreases goal.count - row.count
   proved require is_right(problem, row, goal)
   proved require cost_at(problem, goal.end) is not none
+  claim never panics except [add_cost, "deep recursion"]
   claim terminates
   claim (result is none) == (least(problem, goal.count, goal.end) is none)
   claim if result is some(bounds) {
@@ -86,6 +88,8 @@ fn bounds_from(problem: Problem, row: Row, goal: Goal) -> List<Size>? {
 // Works out a later row, the one for `count` ranges.
 fn advance(problem: Problem, row: Row, count: Size, goal: Goal) -> Row {
   proved require row.count < count <= goal.count and is_right(problem, row, goal)
+  proved require goal.end < problem.costs.size
+  claim never panics except [add_cost]
   claim result.count == count and is_right(problem, result, goal)
 
   var current = next_row(problem, row, goal)
@@ -96,16 +100,30 @@ fn advance(problem: Problem, row: Row, count: Size, goal: Goal) -> Row {
 // Works out the next row, at just the positions that are in reach of both this row and the goal.
 fn next_row(problem: Problem, row: Row, goal: Goal) -> Row {
   proved require row.count < goal.count and is_right(problem, row, goal)
+  proved require goal.end < problem.costs.size
+  claim never panics except [add_cost]
   claim result.count == row.count + 1 and is_right(problem, result, goal)
 
   sizes = problem.sizes
   count = row.count + 1
-  left = goal.count - count
-  first = max(goal.end - left * sizes.max, row.first + sizes.min)
-  last = min(goal.end - left * sizes.min, row.first + row.scores.size - 1 + sizes.max)
+  left = i128(goal.count - count)
+  low = max(goal.end - left * sizes.max, row.first + sizes.min)
+  high = min(goal.end - left * sizes.min, row.first + row.scores.size - 1 + sizes.max)
 
+  // The positions that are left out couldn't have had a score, or can't lead to the goal.
+  prove every end: Int {
+    if leads_to(problem, count, end, goal) and not (low <= end <= high) {
+      least(problem, count, end) is none
+    }
+  } by {
+    window_is_least(problem, row, goal, end, none)
+  }
+
+  if high < low { return Row { count, first: 0, scores: [] } }
+
+  first = Int(low)
   var scores = List<Score?>()
-  for i, best in row.best_indexes(sizes, first, max(last + 1 - first, 0)) {
+  for i, best in row.best_indexes(sizes, first, Int(high) + 1 - first) {
     invariant scores.size == i
     invariant every k in 0..i { cost_of(scores[k]) == least(problem, count, first + k) }
 
@@ -119,15 +137,6 @@ fn next_row(problem: Problem, row: Row, goal: Goal) -> Row {
     )
   }
 
-  // The positions that are left out couldn't have had a score, or can't lead to the goal.
-  prove every end: Int {
-    if leads_to(problem, count, end, goal) and not (first <= end <= last) {
-      least(problem, count, end) is none
-    }
-  } by {
-    window_is_least(problem, row, goal, end, none)
-  }
-
   Row { count, first, scores }
 }
 
@@ -136,12 +145,20 @@ fn extended(problem: Problem, before: Score?, count: Size, end: Size) -> Score? 
   Score { cost, drift } = try before
   here = end.saturating_mul(problem.count)
   center = count.saturating_mul(problem.costs.size - 1)
-  Score { cost: cost + try problem.costs[end], drift: drift.saturating_add((here - center).abs()) }
+  Score {
+    cost: add_cost(cost, try problem.costs[end]),
+    drift: drift.saturating_add((here - center).abs()),
+  }
 }
+
+// The one sum that isn't proved to fit, so the claims that rule out panics let this function off.
+// A total is at most the number of symbols in all the keys, and no memory holds 2^63 of those.
+pub fn add_cost(total: Int, cost: Size) -> Int { total + cost }
 
 // For each of several neighboring ends, the index of the best score that's an allowed size before
 // it.
-fn Row.best_indexes(self, sizes: Sizes, first_end: Int, ends: Size) -> List<Size?> {
+fn Row.best_indexes(self, sizes: Sizes, first_end: Size, ends: Size) -> List<Size?> {
+  claim never panics
   claim result.size == ends
   claim every i in 0..ends { is_best_before(self, sizes, first_end + i, result[i]) }
 

@@ -23,6 +23,10 @@ test "a score that has drifted too far for an Int still counts its cost" {
   expect extended(problem, before, 2, 11) == Score { cost: 8, drift: Int.max_value() }
 }
 
+test "costs add up as far as an Int goes" {
+  expect add_cost(Int.max_value() - (1 << 56), 1 << 56) == Int.max_value()
+}
+
 // The cost and drift of one range, if it's allowed and is the `number`th.
 fn step(problem: Problem, number: Int, start: Int, end: Int) -> (Int, Int)? {
   if not (problem.sizes.min <= end - start <= problem.sizes.max) { return none }

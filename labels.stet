@@ -5,13 +5,15 @@ pub data Label<S: Owned> { first: List<S>, last: List<S> }
 
 // Writes "Ca to Del", or just "Q" if the two halves are the same.
 pub fn Label.text<S: Shown + Equal + Owned>(self, between: Str = " to ") -> Text {
+  claim never panics
+
   if @first == @last { text_of(@first) } else { "{text_of(@first)}{between}{text_of(@last)}" }
 }
 
 fn text_of<S: Shown>(symbols: [S]) -> Text { symbols.map(symbol => "{symbol}").join("") }
 
 // The position, counting from 1, of the first symbol at which two keys part.
-pub fn parting_length<S: Equal>(a: [S], b: [S]) -> Int { a.common_prefix(b).size + 1 }
+pub fn parting_length<S: Equal>(a: [S], b: [S]) -> Size { a.common_prefix(b).size + 1 }
 
 // Labels the keys from start up to end. Each half of the label is just long enough to tell it from
 // the neighboring key outside the range, or is one symbol long if there is no such key.

@@ -1,5 +1,6 @@
 // This file is only here for its proofs, and the package's users can't import it.
 
+import ./cuts
 import ./spines { Count, Percent }
 
 pub data Request { count: Count, tolerance: Percent }
@@ -8,8 +9,10 @@ pub data Session { at: Size, first: Request, subdivisions: List<(Size, Request)>
 pub data Item<Key: Owned> { id: Int, key: Key }
 
 // An item's key leads to its range after a division and any subdivisions, including refused ones.
+// Nothing on the way panics, so the calls can't `require` more than is tested here.
 fn is_found<S: Ordered + Copy + Owned>(items: [Item<List<S>>], session: Session) -> Bool {
   claim result
+  claim never panics except [cuts.add_cost, "deep recursion"]
 
   Session { at, first, subdivisions } = session
   if at >= items.size { return true }
@@ -31,6 +34,7 @@ fn is_found<S: Ordered + Copy + Owned>(items: [Item<List<S>>], session: Session)
 // The same for a key that's text, which is looked up by its characters.
 pub fn text_is_found(items: [Item<Text>], at: Size, request: Request) -> Bool {
   claim result
+  claim never panics except [cuts.add_cost, "deep recursion"]
 
   if at >= items.size { return true }
   Request { count, tolerance } = request

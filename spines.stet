@@ -21,7 +21,11 @@ pub const default_tolerance: Percent = 20
 // Holds the items from `start` up to `end`, so `items[range.start..range.end]` are its own.
 pub data Range<S: Owned> { start: Size, end: Size, label: Label<S> }
 
-pub fn Range.size(self) -> Int { @end - @start }
+pub fn Range.size(self) -> Int {
+  claim never panics
+
+  @end - @start
+}
 
 // The ranges of a list, in order. It keeps the items' keys, and not the items.
 pub type Division<S: Ordered + Copy + Owned> {
@@ -67,6 +71,9 @@ pub fn divide<Item, S: Ordered + Copy + Owned>(
     not keys.is_sorted() or is_impossible(keys, count, tolerance)
   }
 
+  claim never panics except [cuts.add_cost, "deep recursion"]
+  claim terminates
+
   divide_keys(items.map(key), count, tolerance)
 }
 
@@ -85,6 +92,9 @@ pub fn divide_text<Item>(
     not keys.is_sorted() or is_impossible(keys, count, tolerance)
   }
 
+  claim never panics except [cuts.add_cost, "deep recursion"]
+  claim terminates
+
   divide(items, item => key(item).char_list(), count, tolerance)
 }
 
@@ -102,6 +112,9 @@ pub fn divide_keys<S: Ordered + Copy + Owned>(
     not (old keys).is_sorted() or is_impossible(old keys, count, tolerance)
   }
 
+  claim never panics except [cuts.add_cost, "deep recursion"]
+  claim terminates
+
   for at in 1..keys.size {
     if keys[at] < keys[at - 1] { fail :unsorted(at) }
   }
@@ -113,6 +126,8 @@ pub fn divide_keys<S: Ordered + Copy + Owned>(
 // Returns the index of the range for any key, going by the labels alone. A key that falls between
 // two labels belongs to the earlier range, and one that's before them all belongs to the first.
 pub fn Division.find(self, key: [S]) -> Size {
+  claim never panics
+  claim terminates
   claim result < @ranges.size
 
   // It's the last range whose label doesn't start after the key, or else the first range.
@@ -162,6 +177,9 @@ pub fn Division.subdivide(
     @ranges == old @ranges and is_impossible(own_keys, count, tolerance)
   }
 
+  claim never panics except [cuts.add_cost, "deep recursion"]
+  claim terminates
+
   parts = ranges_between(@keys, @ranges[index].start, @ranges[index].end, count, tolerance)
   later = @ranges.split_off(index + 1)
   @ranges.truncate(index)
@@ -179,6 +197,7 @@ fn ranges_between<S: Ordered + Copy + Owned>(
 ) -> List<Range<S>> fails Refusal {
   require start <= end <= keys.size
   proved require keys.is_sorted() and is_boundary(keys, start)
+  claim never panics except [cuts.add_cost, "deep recursion"]
   claim if succeeds { result.size == count and covers(result, start, end) }
   claim if succeeds {
     every range in result { is_labeled(keys, range) }
@@ -191,6 +210,7 @@ fn ranges_between<S: Ordered + Copy + Owned>(
   }
 
   bounds = choose_bounds(keys[start..end], count, tolerance)
+  prove every i in 0..count { bounds[i] < bounds[i + 1] <= end - start }
   ranges = List.filled_by(count, i => {
     (from, to) = (start + bounds[i], start + bounds[i + 1])
     Range { start: from, end: to, label: labels.label_of(keys, from, to) }
@@ -205,6 +225,7 @@ fn choose_bounds<S: Ordered + Copy + Owned>(
   count: Count,
   tolerance: Percent,
 ) -> List<Size> fails Refusal {
+  claim never panics except [cuts.add_cost, "deep recursion"]
   claim if succeeds { is_allowed(keys, result, count, tolerance) }
   claim every other: List<Size> {
     if is_allowed(keys, other, count, tolerance) {
@@ -234,6 +255,8 @@ fn choose_bounds<S: Ordered + Copy + Owned>(
 // The length of the distinguishing prefix for a range that ends at this position, or none if no
 // range may end there.
 fn cut_cost<S: Equal>(keys: [List<S>], at: Size) -> Size? {
+  require at <= keys.size
+
   if at == 0 { return none }
   if at == keys.size { return 0 }
   if keys[at - 1] == keys[at] { none } else { labels.parting_length(keys[at - 1], keys[at]) }

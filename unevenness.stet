@@ -25,9 +25,13 @@ type Stop { at: Size, fewest: Int, most: Int }
 // and `fewest` rises by one at most. So only the first and last stops that a range could start from
 // matter, and every count between `fewest` and `most` is possible.
 fn can_divide(costs: [Size?], count: Count, allowed: Sizes) -> Bool {
+  claim never panics
+
   var stops: List<Stop> = [Stop { at: 0, fewest: 0, most: 0 }]
   var first = 0, past_last = 0
   for at, cost in costs {
+    invariant every stop in stops { stop.fewest <= at and stop.most <= at }
+
     while first < stops.size and at - stops[first].at > allowed.max { first += 1 }
     while past_last < stops.size and at - stops[past_last].at >= allowed.min { past_last += 1 }
     if cost is not none and first < past_last {

@@ -10,6 +10,8 @@ pub fn least_indexes<T: Ordered + Plain>(
   width: Size,
   count: Size,
 ) -> List<Size?> {
+  require -(1 << 60) <= first <= 1 << 60
+  claim never panics
   claim result.size == count
   claim every i in 0..count { is_least(values, first + i, first + i + width, result[i]) }
 
