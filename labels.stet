@@ -1,5 +1,7 @@
 // The label of a range of sorted keys, and the prefixes that it is made of.
 
+part labels_proof
+
 // Names a range by a prefix of its first key and a prefix of its last, as in "Ca to Del".
 pub data Label<S: Owned> { first: List<S>, last: List<S> }
 
@@ -25,6 +27,8 @@ pub fn label_of<S: Ordered + Copy + Owned>(keys: [List<S>], start: Size, end: Si
       and result.first.size == keys[start - 1].common_prefix(keys[start]).size + 1
   }
 
+  claim if keys[start] <= keys[end - 1] { is_shortest(keys, start, end, result) }
+
   (first_key, last_key) = (keys[start], keys[end - 1])
   from_previous = if start == 0 { 1 } else { parting_length(keys[start - 1], first_key) }
   from_next = if end == keys.size { 1 } else { parting_length(last_key, keys[end]) }
@@ -32,5 +36,35 @@ pub fn label_of<S: Ordered + Copy + Owned>(keys: [List<S>], start: Size, end: Si
 
   // "Del to D" would seem to run backward, so it becomes "Del to Dy".
   from_first = min(parting_length(first, last_key), first.size)
+  proof parting_tells(keys, start, start - 1, from_previous)
+  proof parting_tells(keys, end - 1, end, from_next)
+  proof if first_key <= last_key { parting_runs_forward(first, last_key, from_first) }
   Label { first, last: last_key.first_items(max(from_next, from_first)) }
+}
+
+// Whether a label runs forward, and each half is as short as it can be. The last half has to tell
+// its key from the next one without coming before the first half.
+pub spec fn is_shortest<S: Ordered + Copy + Owned>(
+  keys: [List<S>],
+  start: Int,
+  end: Int,
+  label: Label<S>,
+) -> Bool {
+  0 <= start < end <= keys.size
+    and label.first <= label.last
+    and (label.first == keys[start] or tells_from(keys, start - 1, label.first))
+    and (label.last == keys[end - 1] or tells_from(keys, end, label.last))
+    and (every size in 0..label.first.size { not tells_from(keys, start - 1, label.first[..size]) })
+    and every size in 0..label.last.size {
+      not tells_from(keys, end, label.last[..size]) or label.last[..size] < label.first
+    }
+}
+
+// Whether the key at `neighbor` lacks this prefix. Past the list's ends, any symbol will do.
+pub spec fn tells_from<S: Ordered + Copy + Owned>(
+  keys: [List<S>],
+  neighbor: Int,
+  prefix: [S],
+) -> Bool {
+  if 0 <= neighbor < keys.size { not keys[neighbor].starts_with(prefix) } else { prefix.size >= 1 }
 }

@@ -35,6 +35,9 @@ pub type Division<S: Ordered + Copy + Owned> {
   claim @keys.is_sorted()
   claim covers(@ranges, 0, @keys.size)
   claim every range in @ranges { is_labeled(@keys, range) }
+  claim every range in @ranges {
+    labels.is_shortest(@keys, range.start, range.end, range.label)
+  }
 
 pub type Refusal =
   // The key at this position is less than the one before it.
@@ -201,6 +204,12 @@ fn ranges_between<S: Ordered + Copy + Owned>(
   claim if succeeds { result.size == count and covers(result, start, end) }
   claim if succeeds {
     every range in result { is_labeled(keys, range) }
+  }
+
+  claim if succeeds {
+    every range in result {
+      labels.is_shortest(keys, range.start, range.end, range.label)
+    }
   }
 
   claim if succeeds {
