@@ -107,3 +107,25 @@ pub spec fn is_impossible<S: Ordered + Copy + Owned>(
 ) -> Bool {
   every bounds: List<Size> { not is_allowed(keys, bounds, count, tolerance) }
 }
+
+// Whether a refusal is the right one for these keys, and has the right number in it.
+pub spec fn explains<S: Ordered + Copy + Owned>(
+  refusal: Refusal,
+  keys: [List<S>],
+  count: Count,
+) -> Bool {
+  match refusal {
+    :unsorted(at) => 0 < at < keys.size and keys[..at].is_sorted() and keys[at] < keys[at - 1]
+    :too_few_keys(found) => keys.is_sorted() and found == different_keys(keys) and found < count
+    :too_uneven(_) => keys.is_sorted() and different_keys(keys) >= count
+  }
+}
+
+// How many different keys a sorted list has.
+pub spec fn different_keys<S: Ordered + Copy + Owned>(keys: [List<S>]) -> Int {
+  range_list(0, keys.size).count(at => is_last_of_its_kind(keys, at))
+}
+
+pub spec fn is_last_of_its_kind<S: Ordered + Copy + Owned>(keys: [List<S>], at: Int) -> Bool {
+  not (0 <= at < keys.size - 1 and keys[at] == keys[at + 1])
+}

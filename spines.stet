@@ -74,6 +74,7 @@ pub fn divide<Item, S: Ordered + Copy + Owned>(
     not keys.is_sorted() or is_impossible(keys, count, tolerance)
   }
 
+  claim if fails refusal { explains(refusal, keys, count) }
   claim never panics except [cuts.add_cost, "deep recursion"]
   claim terminates
 
@@ -95,6 +96,7 @@ pub fn divide_text<Item>(
     not keys.is_sorted() or is_impossible(keys, count, tolerance)
   }
 
+  claim if fails refusal { explains(refusal, keys, count) }
   claim never panics except [cuts.add_cost, "deep recursion"]
   claim terminates
 
@@ -115,6 +117,7 @@ pub fn divide_keys<S: Ordered + Copy + Owned>(
     not (old keys).is_sorted() or is_impossible(old keys, count, tolerance)
   }
 
+  claim if fails refusal { explains(refusal, old keys, count) }
   claim never panics except [cuts.add_cost, "deep recursion"]
   claim terminates
 
@@ -180,6 +183,7 @@ pub fn Division.subdivide(
     @ranges == old @ranges and is_impossible(own_keys, count, tolerance)
   }
 
+  claim if fails refusal { explains(refusal, own_keys, count) }
   claim never panics except [cuts.add_cost, "deep recursion"]
   claim terminates
 
@@ -200,6 +204,7 @@ fn ranges_between<S: Ordered + Copy + Owned>(
 ) -> List<Range<S>> fails Refusal {
   require start <= end <= keys.size
   proved require keys.is_sorted() and is_boundary(keys, start)
+  claim if fails refusal { explains(refusal, keys[start..end], count) }
   claim never panics except [cuts.add_cost, "deep recursion"]
   claim if succeeds { result.size == count and covers(result, start, end) }
   claim if succeeds {
@@ -234,7 +239,9 @@ fn choose_bounds<S: Ordered + Copy + Owned>(
   count: Count,
   tolerance: Percent,
 ) -> List<Size> fails Refusal {
+  claim if fails refusal { explains(refusal, keys, count) }
   claim never panics except [cuts.add_cost, "deep recursion"]
+  proved require keys.is_sorted()
   claim if succeeds { is_allowed(keys, result, count, tolerance) }
   claim every other: List<Size> {
     if is_allowed(keys, other, count, tolerance) {
@@ -244,6 +251,7 @@ fn choose_bounds<S: Ordered + Copy + Owned>(
 
   costs = List.filled_by(keys.size + 1, at => cut_cost(keys, at))
   different = costs.count(cost => cost is not none)
+  proof each_key_has_an_end(keys, costs, keys.size)
   prove every other: List<Size> {
     if is_allowed(keys, other, count, tolerance) { count <= different }
   } by {

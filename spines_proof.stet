@@ -119,6 +119,18 @@ spec fn are_costs<S: Ordered + Copy + Owned>(keys: [List<S>], costs: [Size?]) ->
   }
 }
 
+proof fn each_key_has_an_end<S: Ordered + Copy + Owned>(
+  keys: [List<S>],
+  costs: [Size?],
+  done: Int,
+) {
+  require are_costs(keys, costs), 0 <= done <= keys.size
+  claim costs[..done + 1].count(cost => cost is not none)
+    == range_list(0, done).count(at => is_last_of_its_kind(keys, at))
+
+  if done > 0 { each_key_has_an_end(keys, costs, done - 1) }
+}
+
 // The first `done` ranges end at as many different places, so there are that many different keys.
 proof fn each_range_has_an_end<S: Ordered + Copy + Owned>(
   keys: [List<S>],
