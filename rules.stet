@@ -117,7 +117,9 @@ pub spec fn explains<S: Ordered + Copy + Owned>(
   match refusal {
     :unsorted(at) => 0 < at < keys.size and keys[..at].is_sorted() and keys[at] < keys[at - 1]
     :too_few_keys(found) => keys.is_sorted() and found == different_keys(keys) and found < count
-    :too_uneven(_) => keys.is_sorted() and different_keys(keys) >= count
+    :too_uneven(needed) => keys.is_sorted()
+      and not is_impossible(keys, count, needed)
+      and every less in 0..needed { is_impossible(keys, count, less) }
   }
 }
 

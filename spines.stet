@@ -266,6 +266,7 @@ fn choose_bounds<S: Ordered + Copy + Owned>(
     same_problem(keys, problem, bounds, tolerance)
   }
 
+  proof same_tolerances(keys, costs, count)
   cuts.cheapest_bounds(problem) else fail :too_uneven(unevenness.least_needed(costs, count))
 }
 

@@ -190,6 +190,17 @@ proof fn same_costs<S: Ordered + Copy + Owned>(
   if done > 0 { same_costs(keys, problem, bounds, done - 1) }
 }
 
+proof fn same_tolerances<S: Ordered + Copy + Owned>(keys: [List<S>], costs: [Size?], count: Count) {
+  require are_costs(keys, costs)
+  claim every tolerance: Percent {
+    unevenness.is_enough(costs, count, tolerance) == not is_impossible(keys, count, tolerance)
+  } by {
+    prove every bounds: List<Size> {
+      unevenness.fits(costs, bounds, count, tolerance) == is_allowed(keys, bounds, count, tolerance)
+    }
+  }
+}
+
 proof fn labels_add_up<S: Ordered + Copy + Owned>(
   keys: [List<S>],
   bounds: [Size],

@@ -1,0 +1,198 @@
+// Why one pass tells whether a list can be divided, and why a search for the tolerance may halve.
+
+part of unevenness
+
+// Whether `count` ranges of allowed sizes can run from position 0 to `end`.
+spec fn reaches(costs: [Size?], allowed: Sizes, count: Int, end: Int) -> Bool {
+  decreases max(count, 0)
+
+  if count <= 0 { return count == 0 and end == 0 }
+  is_end(costs, end) and any start in 0..end {
+    allowed.min <= end - start <= allowed.max and reaches(costs, allowed, count - 1, start)
+  }
+}
+
+// Whether the stops are the positions before `end` that can be reached, each with its counts.
+spec fn are_stops(costs: [Size?], allowed: Sizes, stops: [Stop], end: Int) -> Bool {
+  (every stop in stops {
+    stop.at < end and every count: Int {
+      reaches(costs, allowed, count, stop.at) == (stop.fewest <= count <= stop.most)
+    }
+  })
+    and every at in 0..end {
+      every count: Int {
+        if reaches(costs, allowed, count, at) {
+          any stop in stops { stop.at == at }
+        }
+      }
+    }
+}
+
+spec fn are_gradual(stops: [Stop]) -> Bool {
+  stops.size >= 1
+    and (every stop in stops { 0 <= stop.fewest <= stop.most })
+    and (every k in 1..stops.size { stops[k].fewest <= stops[k - 1].fewest + 1 })
+    and every k in 0..stops.size {
+      every j in 0..k {
+        stops[j].at < stops[k].at
+          and stops[j].fewest <= stops[k].fewest
+          and stops[j].most <= stops[k].most
+      }
+    }
+}
+
+// The counts of neighboring stops leave no gap between them.
+proof fn no_count_is_skipped(stops: [Stop], first: Int, last: Int, count: Int) {
+  require are_gradual(stops), 0 <= first <= last < stops.size
+  require stops[first].fewest <= count <= stops[last].most
+  decreases last - first
+  claim any k in first..last + 1 { stops[k].fewest <= count <= stops[k].most }
+
+  if count < stops[last].fewest { no_count_is_skipped(stops, first, last - 1, count) }
+}
+
+// The counts that reach `end` follow from the first and last stops that its range could start at.
+proof fn window_reaches(
+  costs: [Size?],
+  allowed: Sizes,
+  stops: [Stop],
+  first: Int,
+  past_last: Int,
+  end: Int,
+) {
+  require are_stops(costs, allowed, stops, end), are_gradual(stops), end > 0
+  require 0 <= first <= stops.size, 0 <= past_last <= stops.size
+  require every k, stop in stops {
+    (first <= k < past_last) == (allowed.min <= end - stop.at <= allowed.max)
+  }
+
+  claim every count: Int {
+    if reaches(costs, allowed, count, end) {
+      is_end(costs, end)
+        and first < past_last
+        and stops[first].fewest < count <= stops[past_last - 1].most + 1
+    }
+  }
+
+  claim every count: Int {
+    if is_end(costs, end)
+        and first < past_last
+        and stops[first].fewest < count <= stops[past_last - 1].most + 1 {
+      reaches(costs, allowed, count, end)
+    }
+  } by {
+    no_count_is_skipped(stops, first, past_last - 1, count - 1)
+  }
+}
+
+// Whether these are the bounds of `count` ranges of allowed sizes, from position 0 to `end`.
+spec fn is_path(costs: [Size?], allowed: Sizes, bounds: [Size], count: Int, end: Int) -> Bool {
+  count >= 0
+    and bounds.size == count + 1
+    and bounds[0] == 0
+    and bounds[count] == end
+    and every i in 1..count + 1 {
+      allowed.min <= bounds[i] - bounds[i - 1] <= allowed.max and is_end(costs, bounds[i])
+    }
+}
+
+proof fn path_reaches(
+  costs: [Size?],
+  allowed: Sizes,
+  bounds: [Size],
+  count: Int,
+  end: Int,
+  done: Int,
+) {
+  require is_path(costs, allowed, bounds, count, end), 0 <= done <= count
+  claim reaches(costs, allowed, done, bounds[done])
+
+  if done > 0 { path_reaches(costs, allowed, bounds, count, end, done - 1) }
+}
+
+proof fn reach_has_path(costs: [Size?], allowed: Sizes, count: Int, end: Int) {
+  require reaches(costs, allowed, count, end), count < costs.size <= 1 << 48
+  decreases max(count, 0)
+  claim any bounds: List<Size> { is_path(costs, allowed, bounds, count, end) }
+
+  if count == 0 {
+    prove is_path(costs, allowed, [0], count, end)
+  } else if range_list(0, end).first_where(
+    start => allowed.min <= end - start <= allowed.max and reaches(costs, allowed, count - 1, start)
+  ) is some(start) {
+    reach_has_path(costs, allowed, count - 1, start)
+    prove every before: List<Size> {
+      if is_path(costs, allowed, before, count - 1, start) {
+        any bounds: List<Size> { is_path(costs, allowed, bounds, count, end) }
+      }
+    } by {
+      prove is_path(costs, allowed, before + [end], count, end)
+    }
+  }
+}
+
+proof fn enough_to_reach(costs: [Size?], count: Int, tolerance: Int, allowed: Sizes) {
+  require 1 <= count < costs.size <= 1 << 48
+  require every size in 0..costs.size {
+    (allowed.min <= size <= allowed.max) == sizes.is_within(size, costs.size - 1, count, tolerance)
+  }
+
+  claim reaches(costs, allowed, count, costs.size - 1) == is_enough(costs, count, tolerance)
+
+  end = costs.size - 1
+  prove every bounds: List<Size> {
+    if is_path(costs, allowed, bounds, count, end) { fits(costs, bounds, count, tolerance) }
+  }
+
+  prove every bounds: List<Size> {
+    if fits(costs, bounds, count, tolerance) { reaches(costs, allowed, count, end) }
+  } by {
+    path_reaches(costs, allowed, bounds, count, end, count)
+  }
+
+  if reaches(costs, allowed, count, end) { reach_has_path(costs, allowed, count, end) }
+}
+
+proof fn less_is_no_better(costs: [Size?], count: Int, tolerance: Int) {
+  claim every less in 0..tolerance {
+    if is_enough(costs, count, less) { is_enough(costs, count, tolerance) }
+  } by {
+    prove every bounds: List<Size> {
+      if fits(costs, bounds, count, less) { fits(costs, bounds, count, tolerance) }
+    } by {
+      prove (costs.size - 1) * less <= (costs.size - 1) * tolerance
+    }
+  }
+}
+
+proof fn any_size_is_enough(costs: [Size?], count: Int) {
+  require 1 <= count < costs.size <= 1 << 48, is_end(costs, costs.size - 1)
+  require count <= costs[1..].count(cost => cost is not none)
+  claim is_enough(costs, count, 100 * count)
+
+  total = costs.size - 1
+  allowed = Sizes { min: 1, max: total }
+  any_size_reaches(costs, allowed, count, total, total - 1)
+  prove every size in 1..costs.size { sizes.is_within(size, total, count, 100 * count) } by {
+    prove 0 <= size * count <= total * count
+    prove total <= total * count
+  }
+
+  enough_to_reach(costs, count, 100 * count, allowed)
+}
+
+// If ranges may have any size, the first ones can end wherever they may, up to `limit`.
+proof fn any_size_reaches(costs: [Size?], allowed: Sizes, count: Int, end: Int, limit: Int) {
+  require allowed.min == 1, allowed.max == costs.size - 1, is_end(costs, end), 0 <= limit < end
+  require 1 <= count <= costs[1..limit + 1].count(cost => cost is not none) + 1
+  decreases limit
+  claim reaches(costs, allowed, count, end)
+
+  if count == 1 {
+    prove reaches(costs, allowed, 0, 0)
+  } else if is_end(costs, limit) {
+    any_size_reaches(costs, allowed, count - 1, limit, limit - 1)
+  } else {
+    any_size_reaches(costs, allowed, count, end, limit - 1)
+  }
+}
