@@ -50,3 +50,10 @@ test "every name can have a range of its own" {
   expect tabs.ranges.all(range => range.size() == 1)
   check_lookups(tabs, names)
 }
+
+test "of many equally short cuts, the even ones win" {
+  keys: List<List<Int>> = List.filled_by(20_000, n => [n].list())
+  count = each(2, 16, 400)
+  tabs = spines.divide_keys(keys, count, 50)
+  expect tabs.ranges.all(range => range.size() * count == 20_000)
+}

@@ -32,20 +32,39 @@ fn total_length(keys: [List<u8>], cuts: [Int], tolerance: Int) -> Int? {
   cuts.sum(at => distinguishing_length(keys[at - 1], keys[at]))
 }
 
-fn least_total_length(keys: [List<u8>], count: Int, tolerance: Int) -> Int? {
-  var totals = List<Int>()
-  for chosen in 0..(1 << max(keys.size - 1, 0)) {
+// Every way to make `count` ranges of this many items.
+fn all_cuts(items: Int, count: Int) -> List<List<Int>> {
+  var all = List<List<Int>>()
+  for chosen in 0..(1 << max(items - 1, 0)) {
     var cuts = List<Int>()
-    for at in 1..keys.size {
+    for at in 1..items {
       if (chosen >> (at - 1)) & 1 == 1 { cuts.push(at) }
     }
 
-    if cuts.size == count - 1 and total_length(keys, cuts, tolerance) is some(total) {
-      totals.push(total)
-    }
+    if cuts.size == count - 1 { all.push(cuts) }
   }
 
-  totals.min()
+  all
+}
+
+fn least_total_length(keys: [List<u8>], count: Int, tolerance: Int) -> Int? {
+  all_cuts(keys.size, count).filter_map(cuts => total_length(keys, cuts, tolerance)).min()
+}
+
+// The total distance from perfectly even cuts, times the number of ranges.
+fn distance_from_even(items: Int, cuts: [Int]) -> Int {
+  var total = 0
+  for i, at in cuts { total += (at * (cuts.size + 1) - (i + 1) * items).abs() }
+  total
+}
+
+fn check_most_even(keys: [List<u8>], cuts: [Int], tolerance: Int) {
+  length = total_length(keys, cuts, tolerance)
+  for other in all_cuts(keys.size, cuts.size + 1) {
+    if total_length(keys, other, tolerance) == length {
+      expect distance_from_even(keys.size, cuts) <= distance_from_even(keys.size, other)
+    }
+  }
 }
 
 // The shortest prefix of `last_key` that tells it from the next key and doesn't come before the
@@ -115,8 +134,9 @@ test "a division is as short as the best of all cuts, and is refused only if the
 
     check_ranges(division, keys)
     expect division.ranges.size == count and least is not none
-    expect total_length(keys, division.ranges[1..].map(range => Int(range.start)), tolerance)
-      == least
+    cuts = division.ranges[1..].map(range => Int(range.start))
+    expect total_length(keys, cuts, tolerance) == least
+    check_most_even(keys, cuts, tolerance)
     divided += 1
   }
 
@@ -146,6 +166,7 @@ test "a subdivision is as short as the best of all cuts, and leaves the other ra
       expect division.ranges[index + count..] == before[index + 1..]
       cuts = division.ranges[index + 1..index + count].map(part => part.start - start)
       expect least is not none and total_length(keys[start..end], cuts, tolerance) == least
+      check_most_even(keys[start..end], cuts, tolerance)
       subdivided += 1
     }
   }
