@@ -23,3 +23,18 @@ test "an empty key has an empty prefix" {
   expect halves(["", "", "Al"], 0, 2) == ("", "")
   expect halves(["", "", "Al"], 2, 3) == ("A", "A")
 }
+
+test "a label's text has all of both halves" (first: Text, last: Text, between: Text) {
+  label = Label { first: first.char_list(), last: last.char_list() }
+  expect label.text(between) == if first == last { first } else { first + between + last }
+}
+
+test "halves that are long or nearly the same are both written" {
+  stem = "a".repeat(each(0, 40, 1000))
+  label = Label { first: stem.char_list(), last: "{stem}A".char_list() }
+  expect label.text() == "{stem} to {stem}A"
+}
+
+test "symbols that aren't characters are written side by side" {
+  expect Label<Int> { first: [5, 1], last: [5, 2, 3] }.text() == "51 to 523"
+}

@@ -1,3 +1,6 @@
+import sim
+import tasks
+
 fn keys_of(words: Str) -> List<List<u8>> { words.words().map(word => copy word.bytes) }
 
 // Each range's size and label, as in "2 A-B".
@@ -140,4 +143,24 @@ test "each item is asked for its key once" {
   }, 2)
 
   expect asked == [3, 5, 8, 1, 2]
+}
+
+// Divides the towns in two, and then subdivides one range.
+fn panics(index: Int, count: Int, tolerance: Int) -> Bool {
+  tasks.isolated(() => {
+    var division = divide_keys(keys_of(towns), 2, 0)
+    division.subdivide(index, count, tolerance)
+  }) catch tasks.StopReport(_) {
+    return true
+  }
+
+  false
+}
+
+test "a caller's mistake panics" {
+  sim.allow_panics(3)
+  expect not panics(index: 1, count: 1, tolerance: 0)
+  expect panics(index: each(-1, 2), count: 1, tolerance: 0)
+  expect panics(index: 1, count: 0, tolerance: 0)
+  expect panics(index: 1, count: 1, tolerance: -1)
 }
