@@ -116,6 +116,7 @@ fn next_row(problem: Problem, row: Row, goal: Goal) -> Row {
       least(problem, count, end) is none
     }
   } by {
+    // Their windows are empty.
     window_is_least(problem, row, goal, end, none)
   }
 

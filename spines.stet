@@ -230,6 +230,13 @@ fn ranges_between<S: Ordered + Copy + Owned>(
     Range { start: from, end: to, label: labels.label_of(keys, from, to) }
   })
 
+  // The keys are sorted, so each label runs forward.
+  prove every range in ranges {
+    labels.is_shortest(keys, range.start, range.end, range.label)
+  } by {
+    keys_rise(keys, range.start, range.end - 1)
+  }
+
   proof labels_add_up(keys[start..end], bounds, ranges, count)
   ranges
 }

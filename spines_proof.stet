@@ -64,7 +64,6 @@ proof fn labels_rise<S: Ordered + Copy + Owned>(division: Division<S>) {
       division.ranges[i].label.first < division.ranges[j].label.first
     }
   } by {
-    reaches_label(division, i, division.ranges[i].start, i)
     reaches_label(division, i, division.ranges[i].start, j)
   }
 }
@@ -194,10 +193,6 @@ proof fn same_tolerances<S: Ordered + Copy + Owned>(keys: [List<S>], costs: [Siz
   require are_costs(keys, costs)
   claim every tolerance: Percent {
     unevenness.is_enough(costs, count, tolerance) == not is_impossible(keys, count, tolerance)
-  } by {
-    prove every bounds: List<Size> {
-      unevenness.fits(costs, bounds, count, tolerance) == is_allowed(keys, bounds, count, tolerance)
-    }
   }
 }
 

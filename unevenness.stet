@@ -17,8 +17,10 @@ pub fn least_needed(costs: [Size?], count: Count) -> Percent {
   var low = 0, high = 100 * count
   proof any_size_is_enough(costs, count)
   while low < high {
-    invariant 0 <= low <= high and is_enough(costs, count, high)
-    invariant every less in 0..low { not is_enough(costs, count, less) }
+    // `high` is enough, and nothing below `low` is.
+    invariant 0 <= low <= high
+      and is_enough(costs, count, high)
+      and every less in 0..low { not is_enough(costs, count, less) }
 
     middle = (low + high) / 2
     allowed = sizes.allowed_sizes(costs.size - 1, count, middle)

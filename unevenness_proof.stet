@@ -140,9 +140,6 @@ proof fn enough_to_reach(costs: [Size?], count: Int, tolerance: Int, allowed: Si
   claim reaches(costs, allowed, count, costs.size - 1) == is_enough(costs, count, tolerance)
 
   end = costs.size - 1
-  prove every bounds: List<Size> {
-    if is_path(costs, allowed, bounds, count, end) { fits(costs, bounds, count, tolerance) }
-  }
 
   prove every bounds: List<Size> {
     if fits(costs, bounds, count, tolerance) { reaches(costs, allowed, count, end) }
@@ -159,8 +156,6 @@ proof fn less_is_no_better(costs: [Size?], count: Int, tolerance: Int) {
   } by {
     prove every bounds: List<Size> {
       if fits(costs, bounds, count, less) { fits(costs, bounds, count, tolerance) }
-    } by {
-      prove (costs.size - 1) * less <= (costs.size - 1) * tolerance
     }
   }
 }
@@ -173,10 +168,6 @@ proof fn any_size_is_enough(costs: [Size?], count: Int) {
   total = costs.size - 1
   allowed = Sizes { min: 1, max: total }
   any_size_reaches(costs, allowed, count, total, total - 1)
-  prove every size in 1..costs.size { sizes.is_within(size, total, count, 100 * count) } by {
-    prove 0 <= size * count <= total * count
-    prove total <= total * count
-  }
 
   enough_to_reach(costs, count, 100 * count, allowed)
 }
@@ -189,7 +180,7 @@ proof fn any_size_reaches(costs: [Size?], allowed: Sizes, count: Int, end: Int, 
   claim reaches(costs, allowed, count, end)
 
   if count == 1 {
-    prove reaches(costs, allowed, 0, 0)
+    prove reaches(costs, allowed, 0, 0)  // One range runs all the way from the start.
   } else if is_end(costs, limit) {
     any_size_reaches(costs, allowed, count - 1, limit, limit - 1)
   } else {
