@@ -17,6 +17,8 @@
 4. No other cuts within my tolerance have a smaller total length of distinguishing prefixes.
 5. My request is refused only if my items are out of order, or no cuts can meet it.
 6. Subdividing a range leaves the other ranges as they were, and keeps these rules among its parts.
+7. Any other key leads to the last range whose label doesn't start after it, or else to the first.
+8. A valid request never panics. I get my ranges, or a refusal that says what would be accepted.
 
 ## Other rules
 - Of equally short cuts, those win whose total distance from perfectly even cuts is least. That may
@@ -28,3 +30,5 @@
 - The first label starts, and the last one ends, with a single symbol unless it would run backward.
 - An empty key is allowed. It comes first, and its half of a label is empty.
 - Labels aren't made longer to end on a whole grapheme. To get that, use graphemes as the symbols.
+- `label.text` writes symbols side by side, so the numbers [1, 11] and [11, 1] both read "111". For
+  symbols that are longer than a character, write `label.first` and `label.last` yourself.

@@ -73,24 +73,43 @@ took 2 ms for 12 ranges and 30 ms for 400. A million took 0.3 s for 12 ranges, a
 many thousands of ranges, it is far quicker to make a few and subdivide them.
 
 ## What's proved
-These are proved of `divide_keys`, `find` and `subdivide`, for symbols that are Chars, bytes, Ints or
-Texts. rules.stet defines the terms.
+These are proved of `divide`, `divide_text`, `divide_keys`, `find` and `subdivide`. rules.stet
+defines most of the terms.
+- A division is of the items' own keys, whole and in order.
 - Looking up an item's key leads to the range that holds it, also after any subdivisions.
+- Looking up any key at all gives the last range whose `label.first` isn't after it, or else 0. An
+  item with that key could go in that range, and the list would still be in order.
 - Every item is in exactly one range, and items with equal keys are in the same one.
 - There are as many ranges as you asked for, and each one's size is within the tolerance.
 - No other such cuts have a smaller total length of distinguishing prefixes. A cut's prefix is the
   `label.first` of the range after it, which is the shortest that tells its key from the one before.
-- A request is refused only if the keys are out of order, or no such cuts exist.
+- A label's halves are prefixes of its range's first and last keys. Each is the shortest that tells
+  its key from the neighbor outside the range, without the label running backward. If no prefix
+  does, it's the whole key.
+- A request is refused only if the keys are out of order, or no such cuts exist. The refusal gives
+  the position of the first key that's out of order, the number of different keys, or the least
+  tolerance that works.
 - Subdividing keeps these rules among the parts, and leaves the other ranges as they were. If it is
   refused, nothing changes.
-- A label's halves are prefixes of its range's first and last keys.
+- Each call ends, and doesn't panic except for a caller's mistake or as the next section says.
 
-The proofs are about calls that return. Some tests of indexes and overflow remain at run time.
+## Where the proofs stop
+- They are for symbols that are Chars, bytes, Ints or Texts, and for a `key` that reads a field of
+  the item. Other types and keys run the same code. Your own `key` may of course panic.
+- One sum is only checked at run time: the prefixes' total length, in `cuts.add_cost`. It would take
+  keys with 2^63 symbols in all to overflow it.
+- They don't cover running out of memory or stack, or how long a call takes. The one recursion
+  halves the number of ranges at each level.
+
+`stet add` still reports some unproved guards. Those are run-time checks that stay in the build.
+Apart from that sum and a caller's mistakes, the proofs above show that these calls never fail one.
 
 ## What's only tested
-- That `divide` and `divide_text` pass on the right keys, and what `label.text` writes.
-- That `label.last`, and the first range's `label.first`, are as short as they can be.
-- Which refusal is given, and the number in it.
+- That the tolerance is 20 unless you give one.
 - That the most even cuts win a tie.
+- That `key` is called once for each item, and that texts sorted by `<` are in order as keys.
+- What `label.text` writes, what `range.size()` returns, and the wording of a refusal.
+- That a caller's mistake panics.
 
 The tests compare short lists with a model that tries every set of cuts, and divide 20,000 names.
+test/million.stet divides a million.
