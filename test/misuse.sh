@@ -1,0 +1,54 @@
+#!/bin/sh
+# Checks which callers' programs compile. Types are all that keeps these rules, so a test in Stet
+# can't try them.
+
+mkdir -p tmp
+program=tmp/misuse.stet
+trap 'rm -f $program' EXIT
+status=0
+
+# Checks a caller's function, given its parameters and its one expression.
+check() {
+  cat > $program <<END
+import spines
+
+pub data Version { number: Int }
+Version is Ordered
+
+pub data Reading { value: F64 }
+Reading is Ordered
+
+pub type Price = Decimal(2)
+
+pub fn call($1) { _ = $2 }
+END
+  said=$(stet check $program 2>&1)
+}
+
+accepted() {
+  check "$1" "$2" && return
+  echo "should compile, with $1: $2"
+  echo "$said"
+  status=1
+}
+
+# The third argument is what the error has to say.
+refused() {
+  if ! check "$1" "$2" && echo "$said" | grep -q "$3"; then return; fi
+  echo "should be refused, with $1: $2"
+  echo "$said" | grep error
+  status=1
+}
+
+# A lookup needs every symbol to have a place in the order, and a NaN has none.
+for call in 'spines.divide_keys(keys, 2)' 'spines.divide(keys, key => key, 2)'; do
+  for symbol in F64 F32 '(Int, F64)' 'List<F64>' Reading; do
+    refused "keys: List<List<$symbol>>" "$call" 'Key'
+  done
+
+  for symbol in u16 Bool '(Int, Text)' 'List<u8>' Version Price Moment; do
+    accepted "keys: List<List<$symbol>>" "$call"
+  done
+done
+
+exit $status
