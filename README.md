@@ -35,7 +35,7 @@ use the same key, and labels are prefixes of that key.
 ## Calls
 | Call | What it does |
 |-|-|
-| `divide(items, key, count, tolerance)` | Returns a `Division` of exactly `count` ranges. `key` gives an item's list of symbols, of any ordered type, such as digits or words. |
+| `divide(items, key, count, tolerance)` | Returns a `Division` of exactly `count` ranges. `key` gives an item's list of symbols, such as digits or words. |
 | `divide_text(items, key, count, tolerance)` | The same, for a key that's text. Its symbols are Unicode code points, in the order of `<`. |
 | `divide_keys(keys, count, tolerance)` | The same, for a list of the keys themselves. |
 | `division.ranges` | The ranges, in order. Each has `start`, `end`, `size()` and `label`, and holds `items[start..end]`. |
@@ -43,6 +43,9 @@ use the same key, and labels are prefixes of that key.
 | `division.subdivide(index, count, tolerance)` | Replaces one range with `count` parts, which are then `ranges[index..index + count]`. |
 | `label.first`, `label.last` | Prefixes of the range's first and last keys. |
 | `label.text(between)` | Writes "Ca to Del", or just "D" if the halves are the same. `between` is " to " unless you give one. |
+
+A symbol can be of any ordered type that holds no float. A NaN has no place in the order, so with
+floats a call doesn't compile. Convert them to an Int or a Decimal.
 
 `tolerance` is how far a range's size may be from the average, as a percentage of the average. It is
 20 unless you give one. The whole numbers on either side of the average are always allowed, and a
@@ -109,7 +112,7 @@ Apart from that sum and a caller's mistakes, the proofs above show that these ca
 - That the most even cuts win a tie.
 - That `key` is called once for each item, and that texts sorted by `<` are in order as keys.
 - What `label.text` writes, what `range.size()` returns, and the wording of a refusal.
-- That a caller's mistake panics.
+- That a caller's mistake panics, and that a symbol which holds a float doesn't compile.
 
 The tests compare short lists with a model that tries every set of cuts, and divide 20,000 names.
 test/million.stet divides a million.

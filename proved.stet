@@ -10,7 +10,7 @@ pub data Item<Key: Owned> { id: Int, key: Key }
 
 // An item's key leads to its range after a division and any subdivisions, including refused ones.
 // Nothing on the way panics, so the calls can't `require` more than is tested here.
-fn is_found<S: Ordered + Copy + Owned>(items: [Item<List<S>>], session: Session) -> Bool {
+fn is_found<S: Ordered + Key + Copy + Owned>(items: [Item<List<S>>], session: Session) -> Bool {
   claim result
   claim never panics except [cuts.add_cost, "deep recursion"]
 

@@ -4,7 +4,10 @@
 part of spines
 
 // Every item is in a range, and in only one.
-pub proof fn each_item_has_one_range<S: Ordered + Copy + Owned>(division: Division<S>, at: Size) {
+pub proof fn each_item_has_one_range<S: Ordered + Key + Copy + Owned>(
+  division: Division<S>,
+  at: Size,
+) {
   require at < division.keys.size
   claim any range in division.ranges { holds(range, at) }
   claim every j, later in division.ranges {
@@ -17,7 +20,7 @@ pub proof fn each_item_has_one_range<S: Ordered + Copy + Owned>(division: Divisi
 }
 
 // Items with equal keys are in the same range.
-pub proof fn equal_keys_stay_together<S: Ordered + Copy + Owned>(
+pub proof fn equal_keys_stay_together<S: Ordered + Key + Copy + Owned>(
   division: Division<S>,
   a: Size,
   b: Size,

@@ -1,7 +1,9 @@
 // Divides a sorted list into similar-sized ranges with the shortest labels that tell them apart,
 // like the spines of an encyclopedia.
 //
-// A key is a list of symbols of any ordered type, and keys are compared as `<` compares lists.
+// A key is a list of symbols, and keys are compared as `<` compares lists. A symbol can be of any
+// ordered type that holds no float, since a NaN has no place in the order. That's what `Key` is for
+// in the signatures below: floats are the only types that are Ordered and not Key.
 
 pub module
 
@@ -28,7 +30,7 @@ pub fn Range.size(self) -> Int {
 }
 
 // The ranges of a list, in order. It keeps the items' keys, and not the items.
-pub type Division<S: Ordered + Copy + Owned> {
+pub type Division<S: Ordered + Key + Copy + Owned> {
   pub readonly keys: List<List<S>>,
   pub readonly ranges: List<Range<S>>,
 }
@@ -61,7 +63,7 @@ Refusal is Shown {
 
 // Divides items that are sorted by `key` into `count` ranges, whose sizes are within `tolerance`
 // percent of the average. It calls `key` once for each item.
-pub fn divide<Item, S: Ordered + Copy + Owned>(
+pub fn divide<Item, S: Ordered + Key + Copy + Owned>(
   items: [Item],
   key: fn(Item) -> List<S>,
   count: Count,
@@ -104,7 +106,7 @@ pub fn divide_text<Item>(
 }
 
 // The same as `divide`, for a list of the keys themselves.
-pub fn divide_keys<S: Ordered + Copy + Owned>(
+pub fn divide_keys<S: Ordered + Key + Copy + Owned>(
   take keys: List<List<S>>,
   count: Count,
   tolerance: Percent = default_tolerance,

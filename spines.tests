@@ -46,12 +46,6 @@ test "keys that are out of order are refused" {
   expect divide_keys(keys_of("ab a"), 1) fails :unsorted(1)
 }
 
-test "a NaN doesn't hide keys that are out of order" {
-  keys: List<List<F64>> = [[1.0], [2.0], [0.0 / 0.0], [0.0], [1.0], [2.0]]
-  division = divide_keys(keys, 3, 0) catch _ { return }
-  expect division.find(keys[0]) == 0
-}
-
 test "each range needs a key of its own" {
   expect divide_keys(keys_of(""), 1) fails :too_few_keys(0)
   expect divide_keys(keys_of("a a b b"), 3, 900) fails :too_few_keys(2)

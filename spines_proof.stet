@@ -30,7 +30,7 @@ proof fn no_gaps<S: Owned>(ranges: [Range<S>], end: Int, at: Int, last: Int) {
 }
 
 // A key has reached the label of its own range and of each earlier one, and not of any later one.
-proof fn reaches_label<S: Ordered + Copy + Owned>(
+proof fn reaches_label<S: Ordered + Key + Copy + Owned>(
   division: Division<S>,
   index: Int,
   at: Int,
@@ -46,7 +46,7 @@ proof fn reaches_label<S: Ordered + Copy + Owned>(
   if other <= index { keys_rise(keys, start, at) } else { keys_rise(keys, at, start - 1) }
 }
 
-proof fn labels_bound_keys<S: Ordered + Copy + Owned>(division: Division<S>) {
+proof fn labels_bound_keys<S: Ordered + Key + Copy + Owned>(division: Division<S>) {
   claim every index, range in division.ranges {
     every at in range.start..range.end {
       every other in 1..division.ranges.size {
@@ -58,7 +58,7 @@ proof fn labels_bound_keys<S: Ordered + Copy + Owned>(division: Division<S>) {
   }
 }
 
-proof fn labels_rise<S: Ordered + Copy + Owned>(division: Division<S>) {
+proof fn labels_rise<S: Ordered + Key + Copy + Owned>(division: Division<S>) {
   claim every j in 1..division.ranges.size {
     every i in 1..j {
       division.ranges[i].label.first < division.ranges[j].label.first
@@ -69,7 +69,7 @@ proof fn labels_rise<S: Ordered + Copy + Owned>(division: Division<S>) {
 }
 
 // A label's first half comes after the keys of the earlier ranges, and after no others.
-proof fn labels_split_keys<S: Ordered + Copy + Owned>(division: Division<S>) {
+proof fn labels_split_keys<S: Ordered + Key + Copy + Owned>(division: Division<S>) {
   claim every index in 1..division.ranges.size {
     every at, key in division.keys {
       (key < division.ranges[index].label.first) == (at < division.ranges[index].start)
@@ -86,7 +86,7 @@ proof fn labels_split_keys<S: Ordered + Copy + Owned>(division: Division<S>) {
 }
 
 // A key outside a range is beyond one of its cuts, across which the keys differ.
-proof fn stays_with<S: Ordered + Copy + Owned>(
+proof fn stays_with<S: Ordered + Key + Copy + Owned>(
   division: Division<S>,
   index: Int,
   inside: Size,

@@ -43,7 +43,7 @@ refused() {
 # A lookup needs every symbol to have a place in the order, and a NaN has none.
 for call in 'spines.divide_keys(keys, 2)' 'spines.divide(keys, key => key, 2)'; do
   for symbol in F64 F32 '(Int, F64)' 'List<F64>' Reading; do
-    refused "keys: List<List<$symbol>>" "$call" 'Key'
+    refused "keys: List<List<$symbol>>" "$call" 'unmet-trait.*float'
   done
 
   for symbol in u16 Bool '(Int, Text)' 'List<u8>' Version Price Moment; do
