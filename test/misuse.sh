@@ -51,4 +51,10 @@ for call in 'spines.divide_keys(keys, 2)' 'spines.divide(keys, key => key, 2)'; 
   done
 done
 
+# Only characters can be written side by side without different labels reading the same.
+accepted 'label: spines.Label<Char>' 'label.text()'
+for symbol in Int u8 Text '(Int, Int)' Price; do
+  refused "label: spines.Label<$symbol>" 'label.text()' 'error.*Char'
+done
+
 exit $status
