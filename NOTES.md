@@ -30,5 +30,3 @@
 - The first label starts, and the last one ends, with a single symbol unless it would run backward.
 - An empty key is allowed. It comes first, and its half of a label is empty.
 - Labels aren't made longer to end on a whole grapheme. To get that, use graphemes as the symbols.
-- `label.text` writes symbols side by side, so the numbers [1, 11] and [11, 1] both read "111". For
-  symbols that are longer than a character, write `label.first` and `label.last` yourself.

@@ -42,7 +42,8 @@ use the same key, and labels are prefixes of that key.
 | `division.find(key)` | Returns the index of the range for any key: the last one whose `label.first` isn't after the key, or else 0. Code that has only the labels can do the same. |
 | `division.subdivide(index, count, tolerance)` | Replaces one range with `count` parts, which are then `ranges[index..index + count]`. |
 | `label.first`, `label.last` | Prefixes of the range's first and last keys. |
-| `label.text(between)` | Writes "Ca to Del", or just "D" if the halves are the same. `between` is " to " unless you give one. |
+| `label.text(between)` | Writes "Ca to Del", or just "D" if the halves are the same. `between` is " to " unless you give one. It's only for Chars. |
+| `label.text_with(separator, between)` | The same for any symbols, with `separator` between them: "." writes "1.11 to 2". Use one that no symbol contains, or "" for single digits or graphemes. |
 
 A symbol can be of any ordered type that holds no float. A NaN has no place in the order, so with
 floats a call doesn't compile. Convert them to an Int or a Decimal.
@@ -111,8 +112,10 @@ Apart from that sum and a caller's mistakes, the proofs above show that these ca
 - That the tolerance is 20 unless you give one.
 - That the most even cuts win a tie.
 - That `key` is called once for each item, and that texts sorted by `<` are in order as keys.
-- What `label.text` writes, what `range.size()` returns, and the wording of a refusal.
-- That a caller's mistake panics, and that a symbol which holds a float doesn't compile.
+- What `label.text` and `label.text_with` write, what `range.size()` returns, and the wording of a
+  refusal.
+- That a caller's mistake panics.
+- That floats as symbols don't compile, and nor does `label.text` for anything but Chars.
 
 The tests compare short lists with a model that tries every set of cuts, and divide 20,000 names.
 test/million.stet divides a million.

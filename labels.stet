@@ -5,14 +5,35 @@ part labels_proof
 // Names a range by a prefix of its first key and a prefix of its last, as in "Ca to Del".
 pub data Label<S: Owned> { first: List<S>, last: List<S> }
 
-// Writes "Ca to Del", or just "Q" if the two halves are the same.
-pub fn Label.text<S: Shown + Equal + Owned>(self, between: Str = " to ") -> Text {
-  claim never panics
-
-  if @first == @last { text_of(@first) } else { "{text_of(@first)}{between}{text_of(@last)}" }
+// A symbol that needs no separator. Any other could run into the next, as in [1, 11] and [11, 1].
+trait Character {
+  else "For symbols that aren't Chars, call `text_with` and give it a separator."
 }
 
-fn text_of<S: Shown>(symbols: [S]) -> Text { symbols.map(symbol => "{symbol}").join("") }
+Char is Character
+
+// Writes "Ca to Del", or just "Q" if the two halves are the same.
+pub fn Label.text<S: Character + Shown + Equal + Owned>(self, between: Str = " to ") -> Text {
+  claim never panics
+
+  @text_with("", between)
+}
+
+// The same for any symbols, with `separator` between those of each half, as in "1.11 to 2".
+pub fn Label.text_with<S: Shown + Equal + Owned>(
+  self,
+  separator: Str,
+  between: Str = " to ",
+) -> Text {
+  claim never panics
+
+  first = text_of(@first, separator)
+  if @first == @last { first } else { "{first}{between}{text_of(@last, separator)}" }
+}
+
+fn text_of<S: Shown>(symbols: [S], separator: Str) -> Text {
+  symbols.map(symbol => "{symbol}").join(separator)
+}
 
 // The position, counting from 1, of the first symbol at which two keys part.
 pub fn parting_length<S: Equal>(a: [S], b: [S]) -> Size { a.common_prefix(b).size + 1 }

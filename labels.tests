@@ -35,6 +35,19 @@ test "halves that are long or nearly the same are both written" {
   expect label.text() == "{stem} to {stem}A"
 }
 
-test "symbols that aren't characters are written side by side" {
-  expect Label<Int> { first: [5, 1], last: [5, 2, 3] }.text() == "51 to 523"
+test "other symbols are written with the caller's separator" {
+  expect Label<Int> { first: [5, 1], last: [5, 2, 3] }.text_with("") == "51 to 523"
+  expect Label<Text> { first: ["new", "york"], last: ["newark"] }.text_with(" ", "–")
+    == "new york–newark"
+}
+
+fn numbers_in(half: Str) -> List<Int> {
+  if half.is_empty() { return [] }
+  half.split('.').map(number => number.to_int() else panic("{number} isn't a number"))
+}
+
+test "a label of numbers can be read back from its text" (label: Label<Int>) {
+  text = label.text_with(".")
+  (first, last) = text.cut_text(" to ")
+  expect Label { first: numbers_in(first), last: numbers_in(last else first) } == label
 }

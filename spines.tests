@@ -43,8 +43,8 @@ test "items can be of any type, and so can symbols" {
 
 test "ranges of numbers are told apart by what their labels say" {
   keys: List<List<Int>> = [[1, 10], [1, 11], [1, 12], [11, 0], [11, 1], [11, 2]]
-  texts = divide_keys(keys, 6, 0).ranges.map(range => range.label.text())
-  expect Set.of(texts).size == 6
+  texts = divide_keys(keys, 6, 0).ranges.map(range => range.label.text_with("."))
+  expect texts == ["1 to 1.10", "1.11", "1.12", "11 to 11.0", "11.1", "11.2"]
 }
 
 test "keys that are out of order are refused" {

@@ -54,7 +54,8 @@ done
 # Only characters can be written side by side without different labels reading the same.
 accepted 'label: spines.Label<Char>' 'label.text()'
 for symbol in Int u8 Text '(Int, Int)' Price; do
-  refused "label: spines.Label<$symbol>" 'label.text()' 'error.*Char'
+  refused "label: spines.Label<$symbol>" 'label.text()' 'unmet-trait.*text_with'
+  accepted "label: spines.Label<$symbol>" 'label.text_with(" ")'
 done
 
 exit $status
