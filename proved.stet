@@ -27,8 +27,15 @@ fn is_found<S: Ordered + Key + Copy + Owned>(items: [Item<List<S>>], session: Se
 
   proof spines.each_item_has_one_range(division, at)
   proof spines.equal_keys_stay_together(division, at, at)  // This has it proved for S.
-  range = division.ranges[division.find(items[at].key)]
+  range = division.ranges[find_any(division, items[at].key)]
   range.start <= at < range.end
+}
+
+// `find` can't `require` anything of its key, so one that no item has is looked up too.
+fn find_any<S: Ordered + Key + Copy + Owned>(division: spines.Division<S>, key: [S]) -> Size {
+  claim never panics
+
+  division.find(key)
 }
 
 // The same for a key that's text, which is looked up by its characters.

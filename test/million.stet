@@ -19,6 +19,7 @@ fn main() {
   var tabs = spines.divide_text(names, name => name, 10)
   labels = tabs.ranges.map(range => range.label.text()).join(" ")
   require_that(labels == "0 1 2 3 4 5 6 7 8 9", "each tab is one digit, and not {labels}")
+  require_that(tabs.ranges.all(range => range.size() == 100_000), "each tab has a tenth")
 
   tabs.subdivide(3, 100)
   require_that(tabs.ranges[3 + 42].label.text() == "342", "the parts are three digits")
