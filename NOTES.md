@@ -4,10 +4,17 @@
 - **What is a "distinguishing prefix"?** Taken to be the shortest prefix of the key after a cut that
   tells it from the key before: "Del" for a cut between Dean and Delia. That is the first half of the
   next range's label. The second halves of labels follow from the cuts and aren't counted again, and
-  nor is the label's start in the very first range.
-- **How is unevenness measured?** Taken to be a percentage of the average size of a range.
+  nor is the label's start in the very first range. Counting both halves would sometimes choose other
+  cuts: Abe, Ann, Anna, Bo, Dean, Delia and Dell in three ranges get "A | B to Dea | Del", whose
+  halves have 12 letters, where those of "A to Ann | Anna to B | D" have 11.
+- **How is unevenness measured?** Taken to be a percentage of the average size of a range. The
+  whole numbers on either side of the average are always allowed, so three items make ranges of one
+  and two even at a tolerance of 0. The alternative is to refuse that.
 - **What if the request can't be met,** because too many keys are equal? It is refused. The package
-  never returns fewer ranges, or less even ones, than were asked for.
+  never returns fewer ranges than were asked for, or less even ones than the tolerance allows.
+- **How should a label show an empty key, or a space at its end?** It's written as it is, so a range
+  that starts with an empty key reads " to D", and "De Luca" after "De" is labeled "De ". The
+  alternative is a visible mark, which a caller can add from `label.first` and `label.last`.
 
 ## Rules that must always hold
 1. Looking up an item's key by the labels alone leads to the range that holds it.

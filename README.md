@@ -72,9 +72,13 @@ tabs = spines.divide_text(towns, town => town, 2, 0) catch :too_uneven(needed) {
 
 ## Speed
 Time grows with the number of items times the number of ranges, and is less with a tight tolerance.
-Memory grows only with the list, whose keys a `Division` keeps. At the default tolerance, 20,000 keys
-took 2 ms for 12 ranges and 30 ms for 400. A million took 0.3 s for 12 ranges, and 5 s for 1,000. For
-many thousands of ranges, it is far quicker to make a few and subdivide them.
+Memory grows mainly with the list, whose keys a `Division` keeps. At the default tolerance, 20,000
+keys took 2 ms for 12 ranges and 30 ms for 400. A million took 0.3 s for 12 ranges, and 5 s for 1,000.
+A very loose tolerance, as a refusal may suggest, costs about ten times the time and twice the
+memory: at 2,000%, those 1,000 ranges took 40 to 55 s.
+
+For many thousands of ranges, it is far quicker to make a few and subdivide them. But each
+`subdivide` moves all the later ranges, so halving each of 20,000 ranges took 5 s.
 
 ## What's proved
 These are proved of `divide`, `divide_text`, `divide_keys`, `find` and `subdivide`. rules.stet
