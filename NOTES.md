@@ -1,22 +1,14 @@
 # Notes
 
 ## Open questions about the spec
-- **What is a "distinguishing prefix"?** Taken to be the shortest prefix of the key after a cut that
-  tells it from the key before: "Del" for a cut between Dean and Delia. That is the first half of the
-  next range's label. The second halves of labels follow from the cuts and aren't counted again, and
-  nor is the label's start in the very first range. Counting both halves would sometimes choose other
-  cuts: Abe, Ann, Anna, Bo, Dean, Delia and Dell in three ranges get "A | B to Dea | Del", whose
-  halves have 12 letters, where those of "A to Ann | Anna to B | D" have 11.
-- **How is unevenness measured?** Taken to be a percentage of the average size of a range. The
-  whole numbers on either side of the average are always allowed, so three items make ranges of one
-  and two even at a tolerance of 0. The alternative is to refuse that.
-- **What if the request can't be met,** because too many keys are equal? It is refused. The package
-  never returns fewer ranges than were asked for, or less even ones than the tolerance allows.
-- **How should a label show an empty key, or a space at its end?** It's written as it is, so a range
-  that starts with an empty key reads " to D", and "De Luca" after "De" is labeled "De ". The
-  alternative is a visible mark, which a caller can add from `label.first` and `label.last`.
+- **Should an outline also prefer cuts that make every tab a page, when one page has to be too big?**
+  The ticket prefers cuts that keep every tab "within the page size", and that's taken literally. So
+  in a row with more equal keys than a page holds, the shortest cuts win even if they cost a click.
+  Ames, Bell, Bird, Boyd and five of Smith, with page size 2 and width 3, get "A | B | S", where "B"
+  opens a row. The alternative is "A to Be | Bi to Bo | S", which are all pages.
 
 ## Rules that must always hold
+Of a division:
 1. Looking up an item's key by the labels alone leads to the range that holds it.
 2. Items with equal keys are never separated.
 3. Every item is in exactly one range, there are as many ranges as I asked for, and each one's size
@@ -27,7 +19,29 @@
 7. Any other key leads to the last range whose label doesn't start after it, or else to the first.
 8. A valid request never panics. I get my ranges, or a refusal that says what would be accepted.
 
+Of an outline:
+
+9. Following an item's key down the rows, by the labels alone, leads to the page that holds it.
+10. No page holds more than my page size unless all its keys are equal, and no row has more tabs
+    than my width.
+11. Every item is on exactly one page, and equal keys share a page.
+12. Any key leads to the same page by rule 7 in each row as by rule 7 on the pages' labels alone. That
+    page's path is the tabs that I followed.
+13. A tab is a page exactly when it holds no more than my page size, or all its keys are equal. Any
+    other tab opens a row that divides just its items, however deep that goes.
+14. A whole list within my page size gets one tab. Any other row gets the fewest, from 2 up, for
+    which the largest size that my tolerance allows is within the page size, but never more than my
+    width or its different keys.
+15. A row uses my tolerance, unless equal keys leave no cuts within it. Then that row alone uses the
+    least that works.
+16. If some cuts within a row's tolerance keep every tab within my page size, only those count. Of
+    the cuts that count, none have a smaller total length of distinguishing prefixes than the row's.
+17. My request is refused only if my items are out of order, or there are none. A valid request never
+    panics.
+
 ## Other rules
+- Only a label's first half counts toward "shortest", and not that of the first range.
+- An outline's rows break ties, and label their tabs, as a subdivided range's parts do.
 - Of equally short cuts, those win whose total distance from perfectly even cuts is least. That may
   not hold once items × ranges × ranges passes 2^63, which takes over two million items. The cuts
   are then still the shortest.
@@ -35,5 +49,6 @@
   grows if it would otherwise come before the first half: "Del to Dy", and not "Del to D".
 - A key that the next key starts with is shown whole, so "A to Ann" may be followed by "Anna to B".
 - The first label starts, and the last one ends, with a single symbol unless it would run backward.
-- An empty key is allowed. It comes first, and its half of a label is empty.
+- An empty key is allowed. It comes first, and its half of a label is empty, as in " to D".
+- A space at the end of a label's half is written as it is: "De Luca" after "De" is labeled "De ".
 - Labels aren't made longer to end on a whole grapheme. To get that, use graphemes as the symbols.
