@@ -123,10 +123,7 @@ pub fn divide_keys<S: Ordered + Key + Copy + Owned>(
   claim never panics except [cuts.add_cost, "deep recursion"]
   claim terminates
 
-  for at in 1..keys.size {
-    if keys[at] < keys[at - 1] { fail :unsorted(at) }
-  }
-
+  check_sorted(keys)
   ranges = ranges_between(keys, 0, keys.size, count, tolerance)
   Division { keys, ranges }
 }
@@ -196,6 +193,12 @@ pub fn Division.subdivide(
   @ranges.append(later)
 }
 
+fn check_sorted<S: Ordered + Copy + Owned>(keys: [List<S>]) fails Refusal {
+  for at in 1..keys.size {
+    if keys[at] < keys[at - 1] { fail :unsorted(at) }
+  }
+}
+
 // Divides the keys from `start` up to `end`. Their labels also tell them from the keys outside.
 fn ranges_between<S: Ordered + Copy + Owned>(
   keys: [List<S>],
@@ -226,6 +229,17 @@ fn ranges_between<S: Ordered + Copy + Owned>(
   }
 
   bounds = choose_bounds(keys[start..end], count, tolerance)
+  labeled_ranges(keys, start, end, bounds)
+}
+
+// The ranges that `bounds`, which count from `start`, make of the keys from there up to `end`.
+fn labeled_ranges<S: Ordered + Copy + Owned>(
+  keys: [List<S>],
+  start: Size,
+  end: Size,
+  bounds: [Size],
+) -> List<Range<S>> {
+  count = bounds.size - 1
   prove every i in 0..count { bounds[i] < bounds[i + 1] <= end - start }
   ranges = List.filled_by(count, i => {
     (from, to) = (start + bounds[i], start + bounds[i + 1])
@@ -258,7 +272,7 @@ fn choose_bounds<S: Ordered + Copy + Owned>(
     }
   }
 
-  costs = List.filled_by(keys.size + 1, at => cut_cost(keys, at))
+  costs = cut_costs(keys)
   different = costs.count(cost => cost is not none)
   proof each_key_has_an_end(keys, costs, keys.size)
   prove every other: List<Size> {
@@ -277,6 +291,10 @@ fn choose_bounds<S: Ordered + Copy + Owned>(
 
   proof same_tolerances(keys, costs, count)
   cuts.cheapest_bounds(problem) else fail :too_uneven(unevenness.least_needed(costs, count))
+}
+
+fn cut_costs<S: Ordered + Copy + Owned>(keys: [List<S>]) -> List<Size?> {
+  List.filled_by(keys.size + 1, at => cut_cost(keys, at))
 }
 
 // The length of the distinguishing prefix for a range that ends at this position, or none if no
