@@ -7,7 +7,7 @@
 
 pub module
 
-part rules, spines_proof
+part rows, rules, spines_proof
 
 import ./cuts
 import ./labels
@@ -16,6 +16,8 @@ import ./unevenness
 
 pub type Count = sizes.Count
 pub type Percent = sizes.Percent
+pub type PageSize = Int where it >= 1
+pub type Width = Int where it >= 2
 pub type Label<S: Owned> = labels.Label<S>
 
 pub const default_tolerance: Percent = 20

@@ -32,6 +32,12 @@ pub fn least_needed(costs: [Size?], count: Count) -> Percent {
   low
 }
 
+// `wanted` if that's enough tolerance for `count` ranges, and otherwise the least that is.
+pub fn loosened(costs: [Size?], count: Count, wanted: Percent) -> Percent {
+  allowed = sizes.allowed_sizes(costs.size - 1, count, wanted)
+  if can_divide(costs, count, allowed) { wanted } else { least_needed(costs, count) }
+}
+
 // A position at which some run of allowed ranges ends, and how few and how many there can be.
 type Stop { at: Size, fewest: Int, most: Int }
 
