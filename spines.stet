@@ -7,7 +7,7 @@
 
 pub module
 
-part rows, rules, spines_proof
+part outline, rows, rules, spines_proof
 
 import ./cuts
 import ./labels

@@ -1,0 +1,118 @@
+// Nests rows of tabs until every page is short.
+
+part of spines
+
+// What a tab opens, by its index in the outline's `pages` or `rows`.
+pub type Target = page(Size) | row(Size)
+
+// Holds the items from `start` up to `end` of the whole list, as a range does.
+pub data Tab<S: Owned> { start: Size, end: Size, label: Label<S>, opens: Target }
+
+pub fn Tab.size(self) -> Int {
+  claim never panics
+
+  @end - @start
+}
+
+// `tolerance` is the one that this row used. `path` leads to the tab that opens the row, and is
+// empty for the top one.
+pub data Row<S: Owned> { tabs: List<Tab<S>>, tolerance: Percent, path: List<Size> }
+
+// A tab that opens no row. `path` has the position of the tab to take in each row from the top.
+pub data Page<S: Owned> { start: Size, end: Size, label: Label<S>, path: List<Size> }
+
+pub fn Page.size(self) -> Int {
+  claim never panics
+
+  @end - @start
+}
+
+// The pages are in order. Each row comes after the rows that it opens, so the top one is last.
+pub type Outline<S: Ordered + Key + Copy + Owned> {
+  pub readonly keys: List<List<S>>,
+  pub readonly rows: List<Row<S>>,
+  pub readonly pages: List<Page<S>>,
+}
+
+// Divides items that are sorted by `key` into a row of at most `width` tabs, and each tab into
+// another row, until it holds no more than `page_size` items or all its keys are equal. It calls
+// `key` once for each item.
+pub fn nest<Item, S: Ordered + Key + Copy + Owned>(
+  items: [Item],
+  key: fn(Item) -> List<S>,
+  page_size: PageSize,
+  width: Width,
+  tolerance: Percent = default_tolerance,
+) -> Outline<S> fails Refusal {
+  nest_keys(items.map(key), page_size, width, tolerance)
+}
+
+// The same as `nest`, for a key that's text. Its symbols are characters, in the order of `<`.
+pub fn nest_text<Item>(
+  items: [Item],
+  key: fn(Item) -> Text,
+  page_size: PageSize,
+  width: Width,
+  tolerance: Percent = default_tolerance,
+) -> Outline<Char> fails Refusal {
+  nest(items, item => key(item).char_list(), page_size, width, tolerance)
+}
+
+// The same as `nest`, for a list of the keys themselves.
+pub fn nest_keys<S: Ordered + Key + Copy + Owned>(
+  take keys: List<List<S>>,
+  page_size: PageSize,
+  width: Width,
+  tolerance: Percent = default_tolerance,
+) -> Outline<S> fails Refusal {
+  check_sorted(keys)
+  if keys.is_empty() { fail :too_few_keys(0) }
+
+  outline_of(keys, Layout { page_size, width, tolerance })
+}
+
+// The row that divides the whole list.
+pub fn Outline.top(self) -> read Row<S> { @rows[@rows.size - 1] }
+
+// A row that's being built. Its ranges become tabs one by one, once it's known what each opens.
+type Draft<S: Owned> { ranges: List<Range<S>>, row: Row<S> }
+
+fn Draft.new(take plan: Plan<S>, take path: List<Size>) -> Draft<S> {
+  Draft { ranges: plan.ranges, row: Row { tabs: [], tolerance: plan.tolerance, path } }
+}
+
+fn Draft.add_tab<S: Copy + Owned>(edit self, opens: Target) {
+  Range { start, end, label } = @ranges[@row.tabs.size]
+  @row.tabs.push(Tab { start, end, label, opens })
+}
+
+// Goes depth first, so that it meets the pages in order. Keys that grow longer and longer can nest
+// thousands of rows deep, so the unfinished rows wait in a list and not on the call stack.
+fn outline_of<S: Ordered + Key + Copy + Owned>(
+  take keys: List<List<S>>,
+  layout: Layout,
+) -> Outline<S> {
+  costs = cut_costs(keys)
+  var rows = List<Row<S>>(), pages = List<Page<S>>(), above = List<Draft<S>>()
+  var draft = Draft.new(plan_row(keys, costs, 0, keys.size, layout), [])
+  loop {
+    if draft.row.tabs.size == draft.ranges.size {
+      rows.push(draft.row)
+      draft = above.pop() else break
+      draft.add_tab(:row(rows.size - 1))
+      continue
+    }
+
+    Range { start, end, label } = draft.ranges[draft.row.tabs.size]
+    path = draft.row.path + [draft.row.tabs.size]
+    if end - start <= layout.page_size or keys[start] == keys[end - 1] {
+      pages.push(Page { start, end, label, path })
+      draft.add_tab(:page(pages.size - 1))
+    } else {
+      above.push(draft)
+      draft = Draft.new(plan_row(keys, costs, start, end, layout), path)
+    }
+  }
+
+  Outline { keys, rows, pages }
+}
