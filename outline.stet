@@ -74,6 +74,12 @@ pub fn nest_keys<S: Ordered + Key + Copy + Owned>(
 // The row that divides the whole list.
 pub fn Outline.top(self) -> read Row<S> { @rows[@rows.size - 1] }
 
+// Returns the index of the page for any key, going by the labels alone, as `Division.find` does.
+// Following the key down the rows leads to the same page.
+pub fn Outline.find(self, key: [S]) -> Size {
+  @pages[1..].partition_point(page => page.label.first <= key)
+}
+
 // A row that's being built. Its ranges become tabs one by one, once it's known what each opens.
 type Draft<S: Owned> { ranges: List<Range<S>>, row: Row<S> }
 

@@ -101,6 +101,18 @@ test "the three ways to give a key agree, and ask each item once" {
   }
 }
 
+test "any key has a page" {
+  outline = nested(towns(), 3, 2, 25)
+  keys = ["Calais", "Cairo", "Cz", "Bz", "", "Derby", "Zurich"]
+  expect keys.map(key => outline.find(key.char_list())) == [1, 1, 1, 0, 0, 2, 2]
+}
+
+test "equal keys lead to the page that they share" {
+  names = list_of("Ames Bell Cole Smith Smith Smith Smith Smith Smith Snow")
+  outline = nested(names, 3, 2, 20)
+  expect outline.find("Smith".char_list()) == 1 and outline.pages[1].path == [1, 0]
+}
+
 test "an outline of an unsorted or empty list is refused" {
   expect nested(list_of("Bath Acton"), 3, 2, 20) fails :unsorted(1)
   expect nested(list_of(""), 3, 2, 20) fails :too_few_keys(0)
