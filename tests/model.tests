@@ -4,22 +4,22 @@
 import random
 import spines { Division, Range, Refusal }
 
-type Keys = List<List<u8>>
+pub type Keys = List<List<u8>>
 
 // Short keys over three letters, so that many are equal, empty, or prefixes of others.
-fn random_keys(edit rng: random.Rng, size: Size) -> Keys {
+pub fn random_keys(edit rng: random.Rng, size: Size) -> Keys {
   List.filled_by(size, _ => List.filled_by(rng.below(5), _ => u8(rng.below(3)))).sorted()
 }
 
 // The length of the shortest prefix of `after` that `before` doesn't start with.
-fn distinguishing_length(before: [u8], after: [u8]) -> Int {
+pub fn distinguishing_length(before: [u8], after: [u8]) -> Int {
   var length = 0
   while before.starts_with(after[..length]) { length += 1 }
   length
 }
 
 // The total length of the distinguishing prefixes, or none if these cuts aren't allowed.
-fn total_length(keys: [List<u8>], cuts: [Int], tolerance: Int) -> Int? {
+pub fn total_length(keys: [List<u8>], cuts: [Int], tolerance: Int) -> Int? {
   bounds = [0].list() + cuts + [keys.size]
   count = cuts.size + 1
   for i in 0..count {
@@ -33,7 +33,7 @@ fn total_length(keys: [List<u8>], cuts: [Int], tolerance: Int) -> Int? {
 }
 
 // Every way to make `count` ranges of this many items.
-fn all_cuts(items: Int, count: Int) -> List<List<Int>> {
+pub fn all_cuts(items: Int, count: Int) -> List<List<Int>> {
   var all = List<List<Int>>()
   for chosen in 0..(1 << max(items - 1, 0)) {
     var cuts = List<Int>()
@@ -47,12 +47,12 @@ fn all_cuts(items: Int, count: Int) -> List<List<Int>> {
   all
 }
 
-fn least_total_length(keys: [List<u8>], count: Int, tolerance: Int) -> Int? {
+pub fn least_total_length(keys: [List<u8>], count: Int, tolerance: Int) -> Int? {
   all_cuts(keys.size, count).filter_map(cuts => total_length(keys, cuts, tolerance)).min()
 }
 
 // The total distance from perfectly even cuts, times the number of ranges.
-fn distance_from_even(items: Int, cuts: [Int]) -> Int {
+pub fn distance_from_even(items: Int, cuts: [Int]) -> Int {
   var total = 0
   for i, at in cuts { total += (at * (cuts.size + 1) - (i + 1) * items).abs() }
   total
@@ -69,7 +69,7 @@ fn check_most_even(keys: [List<u8>], cuts: [Int], tolerance: Int) {
 
 // The shortest prefix of `last_key` that tells it from the next key and doesn't come before the
 // label's first half, or all of it if there is none.
-fn shortest_last_half(first_half: [u8], last_key: [u8], next_key: [u8]) -> [u8] {
+pub fn shortest_last_half(first_half: [u8], last_key: [u8], next_key: [u8]) -> [u8] {
   for size in 1..last_key.size {
     prefix = last_key[..size]
     if not next_key.starts_with(prefix) and first_half <= prefix { return prefix }
@@ -117,7 +117,7 @@ fn check_refusal(refusal: Refusal, keys: [List<u8>], count: Int) {
   }
 }
 
-const tolerances = [0, 10, 25, 50, 80, 100, 250]
+pub const tolerances = [0, 10, 25, 50, 80, 100, 250]
 
 test "a division is as short as the best of all cuts, and is refused only if there are none" {
   var rng = random.new(7), divided = 0
