@@ -57,3 +57,15 @@ test "of many equally short cuts, the even ones win" {
   tabs = spines.divide_keys(keys, count, 50)
   expect tabs.ranges.all(range => range.size() * count == 20_000)
 }
+
+test "twenty thousand names get pages of 50, and the Smiths share a longer one" {
+  names = directory(20_000)
+  outline = spines.nest_text(names, name => name, page_size: 50, width: 12)
+  expect outline.top().tabs.size == 12 and outline.rows.all(row => 2 <= row.tabs.size <= 12)
+  expect outline.pages[outline.find("smith".char_list())].size() == 400
+  for at, name in names {
+    page = outline.pages[outline.find(name.char_list())]
+    expect page.start <= at < page.end
+    expect page.size() <= 50 or name == names[page.start]
+  }
+}
