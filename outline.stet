@@ -98,10 +98,17 @@ fn outline_of<S: Ordered + Key + Copy + Owned>(
   take keys: List<List<S>>,
   layout: Layout,
 ) -> Outline<S> {
+  proved require keys.is_sorted() and keys.size > 0
+
   costs = cut_costs(keys)
   var rows = List<Row<S>>(), pages = List<Page<S>>(), above = List<Draft<S>>()
   var draft = Draft.new(plan_row(keys, costs, 0, keys.size, layout), [])
   loop {
+    invariant every range in draft.ranges { is_labeled(keys, range) }
+    invariant every waiting in above {
+      every range in waiting.ranges { is_labeled(keys, range) }
+    }
+
     if draft.row.tabs.size == draft.ranges.size {
       rows.push(draft.row)
       draft = above.pop() else break

@@ -17,15 +17,46 @@ fn plan_row<S: Ordered + Copy + Owned>(
   end: Size,
   layout: Layout,
 ) -> Plan<S> {
+  proved require start < end <= keys.size and keys.is_sorted() and is_boundary(keys, start)
+  proved require are_costs(keys, all_costs)
+  claim never panics except [cuts.add_cost, "deep recursion"]
+  claim covers(result.ranges, start, end)
+  claim every range in result.ranges { is_labeled(keys, range) }
+  claim every range in result.ranges {
+    labels.is_shortest(keys, range.start, range.end, range.label)
+  }
+
+  claim is_settled(keys, start, end, result.ranges, result.tolerance, layout)
+  claim result.ranges.size <= layout.width
+
+  // A tab that's too big is divided, so the nesting ends.
+  claim result.ranges.size >= 2 or is_page(keys, start, end, layout)
+
+  own = keys[start..end]
   costs = costs_between(all_costs, start, end)
-  count = tab_count(end - start, costs.count(cost => cost is not none), layout)
+  prove are_costs(own, costs)
+  proof each_key_has_an_end(own, costs, own.size)
+  count = tab_count(own.size, costs.count(cost => cost is not none), layout)
+  proof same_tolerances(own, costs, count)
   tolerance = unevenness.loosened(costs, count, layout.tolerance)
-  bounds = row_bounds(costs, count, tolerance, layout.page_size)
-  Plan { ranges: labeled_ranges(keys, start, end, bounds), tolerance }
+
+  // Sparing a click beats sparing a letter.
+  bounds = bounds_up_to(own, costs, count, tolerance, layout.page_size)
+    else bounds_up_to(own, costs, count, tolerance, own.size)
+    else never
+  ranges = labeled_ranges(keys, start, end, bounds)
+  prove is_right_count(own, count, layout)
+  prove is_right_tolerance(own, count, tolerance, layout)
+  prove stay_within(bounds, layout.page_size)
+    == every range in ranges { range.end - range.start <= layout.page_size }
+  prove is_best_row(own, ranges, count, tolerance, layout)
+  Plan { ranges, tolerance }
 }
 
 // What `cut_costs` would give for just the keys from `start` up to `end`.
 fn costs_between(all_costs: [Size?], start: Size, end: Size) -> List<Size?> {
+  require start < end < all_costs.size
+
   var costs = copy all_costs[start..end + 1]
   costs[0] = none
   costs[end - start] = 0
@@ -34,29 +65,52 @@ fn costs_between(all_costs: [Size?], start: Size, end: Size) -> List<Size?> {
 
 // The number of tabs for `total` items that have this many different keys.
 fn tab_count(total: Size, different: Size, layout: Layout) -> Count {
+  require 1 <= different <= total
+  claim is_fewest(result, total, different, layout)
+
   if total <= layout.page_size { return 1 }
 
   most = min(layout.width, different)
   for count in 2..most {
-    if sizes.allowed_sizes(total, count, layout.tolerance).max <= layout.page_size { return count }
+    invariant every fewer in 2..count { not is_roomy(total, fewer, layout) }
+
+    largest = sizes.allowed_sizes(total, count, layout.tolerance).max
+    if largest <= layout.page_size { return count }
+    prove sizes.is_within(largest, total, count, layout.tolerance)
   }
 
   most
 }
 
-// The cheapest cuts that keep every tab within the page size, or else the cheapest of all. There
-// have to be some within the tolerance.
-fn row_bounds(
-  take costs: List<Size?>,
+// The cheapest cuts that are within the tolerance, and give no tab more than `largest` items.
+fn bounds_up_to<S: Ordered + Copy + Owned>(
+  keys: [List<S>],
+  costs: [Size?],
   count: Count,
   tolerance: Percent,
-  page_size: PageSize,
-) -> List<Size> {
-  allowed = sizes.allowed_sizes(costs.size - 1, count, tolerance)
-  if allowed.min <= page_size < allowed.max {
-    short = cuts.Problem { costs, count, sizes: sizes.Sizes { min: allowed.min, max: page_size } }
-    if cuts.cheapest_bounds(short) is some(bounds) { return bounds }
+  largest: Int,
+) -> List<Size>? {
+  require count <= keys.size
+  proved require are_costs(keys, costs)
+  claim never panics except [cuts.add_cost, "deep recursion"]
+  claim if result is some(bounds) {
+    is_allowed(keys, bounds, count, tolerance) and stay_within(bounds, largest)
   }
 
-  cuts.cheapest_bounds(cuts.Problem { costs, count, sizes: allowed }) else never
+  claim every other: List<Size> {
+    if is_allowed(keys, other, count, tolerance) and stay_within(other, largest) {
+      result is some(bounds) and total_length(keys, bounds) <= total_length(keys, other)
+    }
+  }
+
+  allowed = sizes.allowed_sizes(keys.size, count, tolerance)
+  if largest < allowed.min { return none }
+
+  capped = sizes.Sizes { min: allowed.min, max: min(allowed.max, largest) }
+  problem = cuts.Problem { costs, count, sizes: capped }
+  prove every bounds: List<Size> { agrees_up_to(keys, problem, bounds, tolerance, largest) } by {
+    same_problem_up_to(keys, problem, bounds, tolerance, largest)
+  }
+
+  cuts.cheapest_bounds(problem)
 }

@@ -7,7 +7,7 @@
 
 pub module
 
-part outline, rows, rules, spines_proof
+part outline, outline_proof, outline_rules, rows, rules, spines_proof
 
 import ./cuts
 import ./labels
@@ -241,6 +241,18 @@ fn labeled_ranges<S: Ordered + Copy + Owned>(
   end: Size,
   bounds: [Size],
 ) -> List<Range<S>> {
+  proved require start <= end <= keys.size and keys.is_sorted() and is_boundary(keys, start)
+  proved require are_bounds(keys[start..end], bounds)
+  claim never panics
+  claim result.size == bounds.size - 1 and covers(result, start, end)
+  claim every i, range in result { range.end - range.start == bounds[i + 1] - bounds[i] }
+  claim every range in result { is_labeled(keys, range) }
+  claim every range in result {
+    labels.is_shortest(keys, range.start, range.end, range.label)
+  }
+
+  claim result[1..].sum(range => range.label.first.size) == total_length(keys[start..end], bounds)
+
   count = bounds.size - 1
   prove every i in 0..count { bounds[i] < bounds[i + 1] <= end - start }
   ranges = List.filled_by(count, i => {
@@ -296,6 +308,8 @@ fn choose_bounds<S: Ordered + Copy + Owned>(
 }
 
 fn cut_costs<S: Ordered + Copy + Owned>(keys: [List<S>]) -> List<Size?> {
+  claim are_costs(keys, result)
+
   List.filled_by(keys.size + 1, at => cut_cost(keys, at))
 }
 

@@ -6,6 +6,17 @@ spec fn is_boundary<S: Ordered + Copy + Owned>(keys: [List<S>], at: Size) -> Boo
   at == 0 or (at < keys.size and keys[at - 1] < keys[at])
 }
 
+// Whether `bounds` rise from 0 to the number of keys, without separating equal ones.
+spec fn are_bounds<S: Ordered + Copy + Owned>(keys: [List<S>], bounds: [Size]) -> Bool {
+  bounds.size >= 2
+    and bounds[0] == 0
+    and bounds[bounds.size - 1] == keys.size
+    and (every i in 1..bounds.size { bounds[i - 1] < bounds[i] })
+    and every i in 1..bounds.size - 1 {
+      0 < bounds[i] < keys.size and keys[bounds[i] - 1] != keys[bounds[i]]
+    }
+}
+
 proof fn keys_rise<S: Ordered + Copy + Owned>(keys: [List<S>], i: Int, j: Int) {
   require keys.is_sorted(), 0 <= i <= j < keys.size
   decreases j - i

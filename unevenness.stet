@@ -34,7 +34,15 @@ pub fn least_needed(costs: [Size?], count: Count) -> Percent {
 
 // `wanted` if that's enough tolerance for `count` ranges, and otherwise the least that is.
 pub fn loosened(costs: [Size?], count: Count, wanted: Percent) -> Percent {
+  require count < costs.size
+  proved require is_end(costs, costs.size - 1)
+    and count <= costs[1..].count(cost => cost is not none)
+  claim result >= wanted and is_enough(costs, count, result)
+  claim result == wanted or every less in 0..result { not is_enough(costs, count, less) }
+
   allowed = sizes.allowed_sizes(costs.size - 1, count, wanted)
+  proof enough_to_reach(costs, count, wanted, allowed)
+  proof less_is_no_better(costs, count, wanted)
   if can_divide(costs, count, allowed) { wanted } else { least_needed(costs, count) }
 }
 
