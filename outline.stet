@@ -33,6 +33,14 @@ pub type Outline<S: Ordered + Key + Copy + Owned> {
   pub readonly rows: List<Row<S>>,
   pub readonly pages: List<Page<S>>,
 }
+  claim @keys.is_sorted()
+  claim divides(@keys, page_ranges(@pages), 0, @keys.size)
+  claim every row in @rows { divides(@keys, tab_ranges(row.tabs), row.start(), row.end()) }
+  claim every index, row in @rows { is_linked(row, @rows, index, @pages) }
+  claim @rows.last() is some(top)
+    and top.start() == 0
+    and top.end() == @keys.size
+    and top.path.is_empty()
 
 // Divides items that are sorted by `key` into a row of at most `width` tabs, and each tab into
 // another row, until it holds no more than `page_size` items or all its keys are equal. It calls
@@ -44,6 +52,15 @@ pub fn nest<Item, S: Ordered + Key + Copy + Owned>(
   width: Width,
   tolerance: Percent = default_tolerance,
 ) -> Outline<S> fails Refusal {
+  spec keys = items.map(key)
+  claim if succeeds {
+    is_outline_of(result, keys, Layout { page_size, width, tolerance })
+  }
+
+  claim if fails refusal { rules_out_outline(refusal, keys) }
+  claim never panics except [cuts.add_cost, "deep recursion"]
+  claim terminates
+
   nest_keys(items.map(key), page_size, width, tolerance)
 }
 
@@ -55,6 +72,15 @@ pub fn nest_text<Item>(
   width: Width,
   tolerance: Percent = default_tolerance,
 ) -> Outline<Char> fails Refusal {
+  spec keys = items.map(item => key(item).char_list())
+  claim if succeeds {
+    is_outline_of(result, keys, Layout { page_size, width, tolerance })
+  }
+
+  claim if fails refusal { rules_out_outline(refusal, keys) }
+  claim never panics except [cuts.add_cost, "deep recursion"]
+  claim terminates
+
   nest(items, item => key(item).char_list(), page_size, width, tolerance)
 }
 
@@ -65,6 +91,14 @@ pub fn nest_keys<S: Ordered + Key + Copy + Owned>(
   width: Width,
   tolerance: Percent = default_tolerance,
 ) -> Outline<S> fails Refusal {
+  claim if succeeds {
+    is_outline_of(result, old keys, Layout { page_size, width, tolerance })
+  }
+
+  claim if fails refusal { rules_out_outline(refusal, old keys) }
+  claim never panics except [cuts.add_cost, "deep recursion"]
+  claim terminates
+
   check_sorted(keys)
   if keys.is_empty() { fail :too_few_keys(0) }
 
@@ -99,17 +133,39 @@ fn outline_of<S: Ordered + Key + Copy + Owned>(
   layout: Layout,
 ) -> Outline<S> {
   proved require keys.is_sorted() and keys.size > 0
+  claim is_outline_of(result, old keys, layout)
+  claim never panics except [cuts.add_cost, "deep recursion"]
+  claim terminates
 
   costs = cut_costs(keys)
   var rows = List<Row<S>>(), pages = List<Page<S>>(), above = List<Draft<S>>()
   var draft = Draft.new(plan_row(keys, costs, 0, keys.size, layout), [])
   loop {
-    invariant every range in draft.ranges { is_labeled(keys, range) }
-    invariant every waiting in above {
-      every range in waiting.ranges { is_labeled(keys, range) }
+    invariant is_right_draft(keys, draft, layout)
+    invariant is_below(keys, draft, above, above.size, layout)
+    invariant is_linked(draft.row, rows, rows.size, pages)
+    invariant every waiting in above { is_right_draft(keys, waiting, layout) }
+    invariant every depth, waiting in above { is_below(keys, waiting, above, depth, layout) }
+    invariant every waiting in above { is_linked(waiting.row, rows, rows.size, pages) }
+    invariant every row in rows { is_right_row(keys, row, layout) }
+    invariant every row in rows { divides(keys, tab_ranges(row.tabs), row.start(), row.end()) }
+    invariant every index, row in rows { is_linked(row, rows, index, pages) }
+    invariant every page in pages { is_page(keys, page.start, page.end, layout) }
+    invariant if pages.is_empty() {
+      draft.reached() == 0
+    } else {
+      divides(keys, page_ranges(pages), 0, draft.reached())
     }
 
+    // Each pass adds a page, finishes a row or goes down to a smaller one.
+    decreases (
+      keys.size - draft.reached(),
+      if draft.row.tabs.size == draft.ranges.size { above.size + 1 } else { 0 },
+      draft.end() - draft.start(),
+    )
+
     if draft.row.tabs.size == draft.ranges.size {
+      prove tab_ranges(draft.row.tabs) == draft.ranges
       rows.push(draft.row)
       draft = above.pop() else break
       draft.add_tab(:row(rows.size - 1))
@@ -118,6 +174,8 @@ fn outline_of<S: Ordered + Key + Copy + Owned>(
 
     Range { start, end, label } = draft.ranges[draft.row.tabs.size]
     path = draft.row.path + [draft.row.tabs.size]
+    prove is_labeled(keys, draft.ranges[draft.row.tabs.size])
+    proof equal_between(keys, start, end)
     if end - start <= layout.page_size or keys[start] == keys[end - 1] {
       pages.push(Page { start, end, label, path })
       draft.add_tab(:page(pages.size - 1))

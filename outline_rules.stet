@@ -96,3 +96,107 @@ pub spec fn is_page<S: Ordered + Copy + Owned>(
   0 <= start < end <= keys.size
     and (end - start <= layout.page_size or every at in start..end { keys[at] == keys[start] })
 }
+
+pub spec fn tab_ranges<S: Copy + Owned>(tabs: [Tab<S>]) -> [Range<S>] {
+  tabs.map(tab => Range { start: tab.start, end: tab.end, label: tab.label })
+}
+
+pub spec fn page_ranges<S: Copy + Owned>(pages: [Page<S>]) -> [Range<S>] {
+  pages.map(page => Range { start: page.start, end: page.end, label: page.label })
+}
+
+// Whether the ranges run from `start` to `end`, and have the labels that a division's would.
+pub spec fn divides<S: Ordered + Copy + Owned>(
+  keys: [List<S>],
+  ranges: [Range<S>],
+  start: Int,
+  end: Int,
+) -> Bool {
+  covers(ranges, start, end) and every range in ranges { is_well_labeled(keys, range) }
+}
+
+pub spec fn is_well_labeled<S: Ordered + Copy + Owned>(keys: [List<S>], range: Range<S>) -> Bool {
+  opaque
+
+  is_labeled(keys, range) and labels.is_shortest(keys, range.start, range.end, range.label)
+}
+
+pub spec fn Row.start(self) -> Int {
+  if @tabs.is_empty() { 0 } else { @tabs[0].start }
+}
+
+pub spec fn Row.end(self) -> Int {
+  if @tabs.is_empty() { 0 } else { @tabs[@tabs.size - 1].end }
+}
+
+// Whether each of a row's tabs opens a page, or one of the first `earlier` rows, that has just the
+// tab's items and the tab's path.
+pub spec fn is_linked<S: Ordered + Copy + Owned>(
+  row: Row<S>,
+  rows: [Row<S>],
+  earlier: Int,
+  pages: [Page<S>],
+) -> Bool {
+  earlier <= rows.size and every position, tab in row.tabs {
+    match tab.opens {
+      :page(number) => number < pages.size
+        and pages[number].start == tab.start
+        and pages[number].end == tab.end
+        and pages[number].label == tab.label
+        and is_step(row.path, position, pages[number].path)
+      :row(index) => index < earlier
+        and rows[index].start() == tab.start
+        and rows[index].end() == tab.end
+        and is_step(row.path, position, rows[index].path)
+    }
+  }
+}
+
+pub spec fn is_step(path: [Size], position: Int, longer: [Size]) -> Bool {
+  longer == path + [position]
+}
+
+// Whether a row is no wider than the layout allows, is settled by its rules, and has as pages just
+// the tabs that should be.
+pub spec fn is_right_row<S: Ordered + Copy + Owned>(
+  keys: [List<S>],
+  row: Row<S>,
+  layout: Layout,
+) -> Bool {
+  row.tabs.size <= layout.width
+    and is_settled(keys, row.start(), row.end(), tab_ranges(row.tabs), row.tolerance, layout)
+    and has_right_pages(keys, row.tabs, layout)
+}
+
+pub spec fn has_right_pages<S: Ordered + Copy + Owned>(
+  keys: [List<S>],
+  tabs: [Tab<S>],
+  layout: Layout,
+) -> Bool {
+  every tab in tabs {
+    (tab.opens is :page(_)) == is_page(keys, tab.start, tab.end, layout)
+  }
+}
+
+// Whether this is the outline of these keys that the caller asked for.
+pub spec fn is_outline_of<S: Ordered + Key + Copy + Owned>(
+  outline: Outline<S>,
+  keys: [List<S>],
+  layout: Layout,
+) -> Bool {
+  outline.keys == keys
+    and (every row in outline.rows { is_right_row(outline.keys, row, layout) })
+    and every page in outline.pages { is_page(outline.keys, page.start, page.end, layout) }
+}
+
+// Whether this is the refusal of keys that are out of order, or of an empty list.
+pub spec fn rules_out_outline<S: Ordered + Copy + Owned>(
+  refusal: Refusal,
+  keys: [List<S>],
+) -> Bool {
+  match refusal {
+    :unsorted(_) => explains(refusal, keys, 1)
+    :too_few_keys(found) => found == 0 and keys.is_empty()
+    :too_uneven(_) => false
+  }
+}

@@ -20,12 +20,7 @@ fn plan_row<S: Ordered + Copy + Owned>(
   proved require start < end <= keys.size and keys.is_sorted() and is_boundary(keys, start)
   proved require are_costs(keys, all_costs)
   claim never panics except [cuts.add_cost, "deep recursion"]
-  claim covers(result.ranges, start, end)
-  claim every range in result.ranges { is_labeled(keys, range) }
-  claim every range in result.ranges {
-    labels.is_shortest(keys, range.start, range.end, range.label)
-  }
-
+  claim divides(keys, result.ranges, start, end)
   claim is_settled(keys, start, end, result.ranges, result.tolerance, layout)
   claim result.ranges.size <= layout.width
 
