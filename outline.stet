@@ -106,11 +106,34 @@ pub fn nest_keys<S: Ordered + Key + Copy + Owned>(
 }
 
 // The row that divides the whole list.
-pub fn Outline.top(self) -> read Row<S> { @rows[@rows.size - 1] }
+pub fn Outline.top(self) -> read Row<S> {
+  claim never panics
+  claim result.start() == 0 and result.end() == @keys.size and result.path.is_empty()
+
+  @rows[@rows.size - 1]
+}
 
 // Returns the index of the page for any key, going by the labels alone, as `Division.find` does.
 // Following the key down the rows leads to the same page.
 pub fn Outline.find(self, key: [S]) -> Size {
+  claim never panics
+  claim terminates
+  claim result < @pages.size
+
+  // It's the last page whose label doesn't start after the key, or else the first page.
+  claim result == 0 or @pages[result].label.first <= key
+  claim every later in result + 1..@pages.size { key < @pages[later].label.first }
+
+  // An item's key leads to the page that holds the item.
+  claim every number, page in @pages {
+    every at in page.start..page.end {
+      if @keys.get(at) == key { result == number }
+    }
+  }
+
+  proof labels_bound_keys(as_division(self))
+  proof labels_rise(as_division(self))
+
   @pages[1..].partition_point(page => page.label.first <= key)
 }
 

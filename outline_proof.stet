@@ -96,3 +96,100 @@ proof fn equal_between<S: Ordered + Copy + Owned>(keys: [List<S>], start: Int, e
     keys_rise(keys, at, end - 1)
   }
 }
+
+// The pages as a division of the whole list, so that what's known of divisions applies to them.
+spec fn as_division<S: Ordered + Key + Copy + Owned>(outline: Outline<S>) -> Division<S> {
+  Division { keys: outline.keys, ranges: page_ranges(outline.pages) }
+}
+
+// The distinguishing prefix at a cut.
+spec fn prefix_at<S: Ordered + Copy + Owned>(keys: [List<S>], at: Int) -> [S] {
+  opaque
+
+  if 0 < at < keys.size { keys[at].first_items(prefix_length(keys, at)) } else { [] }
+}
+
+// A label's first half depends only on where its range starts, so it's the same in every row.
+proof fn label_starts_with_prefix<S: Ordered + Copy + Owned>(keys: [List<S>], range: Range<S>) {
+  require is_well_labeled(keys, range), range.start > 0
+  claim range.label.first == prefix_at(keys, range.start)
+
+  length = prefix_length(keys, range.start)
+  prove labels.tells_from(keys, range.start - 1, range.label.first)
+  prove range.label.first.size >= length
+  prove labels.tells_from(keys, range.start - 1, range.label.first[..length])
+  prove range.label.first.size == length
+}
+
+// Whether a key has reached the prefix at `start`, and hasn't reached the one at `end`.
+spec fn belongs<S: Ordered + Copy + Owned>(
+  keys: [List<S>],
+  start: Int,
+  end: Int,
+  key: [S],
+) -> Bool {
+  (start == 0 or prefix_at(keys, start) <= key) and (end == keys.size or key < prefix_at(keys, end))
+}
+
+// A key belongs on no page but the one that `find` gives.
+proof fn belongs_on_one_page<S: Ordered + Key + Copy + Owned>(
+  outline: Outline<S>,
+  key: [S],
+  number: Int,
+) {
+  require 0 <= number < outline.pages.size
+  require belongs(outline.keys, outline.pages[number].start, outline.pages[number].end, key)
+  claim outline.find(key) == number
+
+  ranges = page_ranges(outline.pages)
+  labels_rise(as_division(outline))
+  if number > 0 { label_starts_with_prefix(outline.keys, ranges[number]) }
+  if number + 1 < ranges.size { label_starts_with_prefix(outline.keys, ranges[number + 1]) }
+
+  // The labels rise, so a key that's before the next page's is before all the later ones too.
+  found = outline.find(key)
+  prove number <= found
+  if number < found {
+    prove key < ranges[number + 1].label.first
+    prove ranges[number + 1].label.first <= ranges[found].label.first
+    prove ranges[found].label.first <= key
+  }
+}
+
+// A key that belongs in a row belongs under the tab that it takes there.
+proof fn belongs_under_tab<S: Ordered + Copy + Owned>(keys: [List<S>], row: Row<S>, key: [S]) {
+  require divides(keys, tab_ranges(row.tabs), row.start(), row.end())
+  require belongs(keys, row.start(), row.end(), key)
+  claim row.tabs.get(tab_taken(row, key)) is some(tab) and belongs(keys, tab.start, tab.end, key)
+
+  (ranges, position) = (tab_ranges(row.tabs), tab_taken(row, key))
+  if position > 0 { label_starts_with_prefix(keys, ranges[position]) }
+  if position + 1 < ranges.size { label_starts_with_prefix(keys, ranges[position + 1]) }
+}
+
+// From any row that a key belongs in, it takes the rest of its page's path.
+proof fn leads_down_from<S: Ordered + Key + Copy + Owned>(
+  outline: Outline<S>,
+  key: [S],
+  index: Int,
+) {
+  require 0 <= index < outline.rows.size
+  require belongs(outline.keys, outline.rows[index].start(), outline.rows[index].end(), key)
+  decreases index
+
+  spec found = outline.find(key)
+  spec path = outline.pages[found].path
+  claim path.starts_with(outline.rows[index].path)
+    and leads_down(outline.rows, index, key, path[outline.rows[index].path.size..], found)
+
+  row = outline.rows[index]
+  belongs_under_tab(outline.keys, row, key)
+  prove is_linked(row, outline.rows, index, outline.pages)
+  match row.tabs[tab_taken(row, key)].opens {
+    :page(number) => belongs_on_one_page(outline, key, number)
+    :row(below) => {
+      leads_down_from(outline, key, below)
+      prove path[row.path.size..][1..] == path[outline.rows[below].path.size..]
+    }
+  }
+}

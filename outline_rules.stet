@@ -3,6 +3,46 @@
 
 part of spines
 
+// Following any key down from the top row, by the labels alone, ends on the page that `find` gives.
+// The tabs that it takes are that page's path.
+pub proof fn rows_lead_to_found_page<S: Ordered + Key + Copy + Owned>(
+  outline: Outline<S>,
+  key: [S],
+) {
+  spec found = outline.find(key)
+  claim leads_down(outline.rows, outline.rows.size - 1, key, outline.pages[found].path, found)
+
+  leads_down_from(outline, key, outline.rows.size - 1)
+}
+
+// Every item is on a page, and on only one.
+pub proof fn each_item_has_one_page<S: Ordered + Key + Copy + Owned>(
+  outline: Outline<S>,
+  at: Size,
+) {
+  require at < outline.keys.size
+  claim any page in outline.pages { is_on(page, at) }
+  claim every j, later in outline.pages {
+    every i in 0..j { not (is_on(outline.pages[i], at) and is_on(later, at)) }
+  }
+
+  each_item_has_one_range(as_division(outline), at)
+}
+
+// Items with equal keys are on the same page.
+pub proof fn equal_keys_share_a_page<S: Ordered + Key + Copy + Owned>(
+  outline: Outline<S>,
+  a: Size,
+  b: Size,
+) {
+  require a < outline.keys.size, b < outline.keys.size, outline.keys[a] == outline.keys[b]
+  claim every page in outline.pages { is_on(page, a) == is_on(page, b) }
+
+  equal_keys_stay_together(as_division(outline), a, b)
+}
+
+pub spec fn is_on<S: Owned>(page: Page<S>, at: Int) -> Bool { page.start <= at < page.end }
+
 // Whether a row of these keys has the number of tabs that the layout calls for.
 pub spec fn is_right_count<S: Ordered + Copy + Owned>(
   keys: [List<S>],
@@ -198,5 +238,30 @@ pub spec fn rules_out_outline<S: Ordered + Copy + Owned>(
     :unsorted(_) => explains(refusal, keys, 1)
     :too_few_keys(found) => found == 0 and keys.is_empty()
     :too_uneven(_) => false
+  }
+}
+
+// The tab that a reader takes: the last whose label doesn't start after the key, or else the first.
+pub spec fn tab_taken<S: Ordered + Copy + Owned>(row: Row<S>, key: [S]) -> Int {
+  row.tabs.find_last_where(tab => tab.label.first <= key) else 0
+}
+
+// Whether following a key down from the row at `index` takes the tabs in `path`, and ends on
+// `page`.
+pub spec fn leads_down<S: Ordered + Copy + Owned>(
+  rows: [Row<S>],
+  index: Int,
+  key: [S],
+  path: [Size],
+  page: Int,
+) -> Bool {
+  decreases path.size
+
+  if path.is_empty() { return false }
+  row = rows.get(index) else return false
+  tab = row.tabs.get(tab_taken(row, key)) else return false
+  path[0] == tab_taken(row, key) and match tab.opens {
+    :page(number) => number == page and path.size == 1
+    :row(below) => leads_down(rows, below, key, path[1..], page)
   }
 }

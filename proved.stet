@@ -1,7 +1,7 @@
 // This file is only here for its proofs, and the package's users can't import it.
 
 import ./cuts
-import ./spines { Count, Percent }
+import ./spines { Count, Layout, Percent }
 
 pub data Request { count: Count, tolerance: Percent }
 pub data Session { at: Size, first: Request, subdivisions: List<(Size, Request)> }
@@ -51,8 +51,73 @@ pub fn text_is_found(items: [Item<Text>], at: Size, request: Request) -> Bool {
   range.start <= at < range.end
 }
 
+// A sorted list is never refused an outline. An item's key leads to the page that holds it, which
+// is short unless all its keys are equal, and no row is too wide.
+fn is_on_short_page<S: Ordered + Key + Copy + Owned>(
+  items: [Item<List<S>>],
+  at: Size,
+  layout: Layout,
+) -> Bool {
+  claim result
+  claim never panics except [cuts.add_cost, "deep recursion"]
+
+  if at >= items.size { return true }
+  Layout { page_size, width, tolerance } = layout
+  outline = spines.nest(items, item => item.key, page_size, width, tolerance) catch refusal {
+    return refusal is :unsorted(later) and items[later].key < items[later - 1].key
+  }
+
+  key = items[at].key
+  proof spines.each_item_has_one_page(outline, at)
+  proof spines.equal_keys_share_a_page(outline, at, at)  // This has it proved for S.
+  proof spines.rows_lead_to_found_page(outline, key)     // So does this.
+  page = outline.pages[find_any_page(outline, key)]
+  page.start <= at < page.end
+    and (page.size() <= page_size or items[page.start..page.end].all(item => item.key == key))
+    and outline.top().tabs.size <= width
+    and outline.rows.all(row => row.tabs.size <= width)
+}
+
+fn find_any_page<S: Ordered + Key + Copy + Owned>(outline: spines.Outline<S>, key: [S]) -> Size {
+  claim never panics
+
+  outline.find(key)
+}
+
+// The same lookup for a key that's text.
+pub fn text_is_on_page(items: [Item<Text>], at: Size, layout: Layout) -> Bool {
+  claim result
+  claim never panics except [cuts.add_cost, "deep recursion"]
+
+  if at >= items.size { return true }
+  Layout { page_size, width, tolerance } = layout
+  outline = spines.nest_text(items, item => item.key, page_size, width, tolerance) catch refusal {
+    return refusal is :unsorted(_)
+  }
+
+  proof spines.each_item_has_one_page(outline, at)
+  page = outline.pages[outline.find(items[at].key.char_list())]
+  page.start <= at < page.end
+}
+
 // A generic function's claims are proved for the types and closures that it's called with.
 pub fn with_chars(items: [Item<List<Char>>], session: Session) -> Bool { is_found(items, session) }
 pub fn with_bytes(items: [Item<List<u8>>], session: Session) -> Bool { is_found(items, session) }
 pub fn with_numbers(items: [Item<List<Int>>], session: Session) -> Bool { is_found(items, session) }
 pub fn with_words(items: [Item<List<Text>>], session: Session) -> Bool { is_found(items, session) }
+
+pub fn nest_chars(items: [Item<List<Char>>], at: Size, layout: Layout) -> Bool {
+  is_on_short_page(items, at, layout)
+}
+
+pub fn nest_bytes(items: [Item<List<u8>>], at: Size, layout: Layout) -> Bool {
+  is_on_short_page(items, at, layout)
+}
+
+pub fn nest_numbers(items: [Item<List<Int>>], at: Size, layout: Layout) -> Bool {
+  is_on_short_page(items, at, layout)
+}
+
+pub fn nest_words(items: [Item<List<Text>>], at: Size, layout: Layout) -> Bool {
+  is_on_short_page(items, at, layout)
+}
