@@ -92,6 +92,7 @@ proof fn equal_between<S: Ordered + Copy + Owned>(keys: [List<S>], start: Int, e
   claim every at in start..end {
     if keys[start] == keys[end - 1] { keys[at] == keys[start] }
   } by {
+    // It's no less than the first, and no more than the last.
     keys_rise(keys, start, at)
     keys_rise(keys, at, end - 1)
   }
@@ -113,12 +114,6 @@ spec fn prefix_at<S: Ordered + Copy + Owned>(keys: [List<S>], at: Int) -> [S] {
 proof fn label_starts_with_prefix<S: Ordered + Copy + Owned>(keys: [List<S>], range: Range<S>) {
   require is_well_labeled(keys, range), range.start > 0
   claim range.label.first == prefix_at(keys, range.start)
-
-  length = prefix_length(keys, range.start)
-  prove labels.tells_from(keys, range.start - 1, range.label.first)
-  prove range.label.first.size >= length
-  prove labels.tells_from(keys, range.start - 1, range.label.first[..length])
-  prove range.label.first.size == length
 }
 
 // Whether a key has reached the prefix at `start`, and hasn't reached the one at `end`.
@@ -187,9 +182,6 @@ proof fn leads_down_from<S: Ordered + Key + Copy + Owned>(
   prove is_linked(row, outline.rows, index, outline.pages)
   match row.tabs[tab_taken(row, key)].opens {
     :page(number) => belongs_on_one_page(outline, key, number)
-    :row(below) => {
-      leads_down_from(outline, key, below)
-      prove path[row.path.size..][1..] == path[outline.rows[below].path.size..]
-    }
+    :row(below) => leads_down_from(outline, key, below)
   }
 }

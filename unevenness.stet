@@ -42,7 +42,6 @@ pub fn loosened(costs: [Size?], count: Count, wanted: Percent) -> Percent {
 
   allowed = sizes.allowed_sizes(costs.size - 1, count, wanted)
   proof enough_to_reach(costs, count, wanted, allowed)
-  proof less_is_no_better(costs, count, wanted)
   if can_divide(costs, count, allowed) { wanted } else { least_needed(costs, count) }
 }
 
