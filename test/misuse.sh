@@ -41,7 +41,8 @@ refused() {
 }
 
 # A lookup needs every symbol to have a place in the order, and a NaN has none.
-for call in 'spines.divide_keys(keys, 2)' 'spines.divide(keys, key => key, 2)'; do
+for call in 'spines.divide_keys(keys, 2)' 'spines.divide(keys, key => key, 2)' \
+  'spines.nest_keys(keys, 50, 12)' 'spines.nest(keys, key => key, 50, 12)'; do
   for symbol in F64 F32 '(Int, F64)' 'List<F64>' Reading; do
     refused "keys: List<List<$symbol>>" "$call" 'unmet-trait.*float'
   done
