@@ -1,7 +1,8 @@
 # spines
 Divides a sorted list into similar-sized ranges with the shortest labels that tell them apart, like
 the spines of an encyclopedia. It cuts where neighboring keys part earliest, so a directory gets tabs
-such as "Ca to Del" and not "Calloway to Delacroix".
+such as "Ca to Del" and not "Calloway to Delacroix". It can also nest the tabs until every page is
+short: see [Outlines](#outlines).
 
 Add it to a program with `stet add PATH/TO/THIS/FOLDER you/spines`.
 
@@ -70,6 +71,65 @@ tabs = spines.divide_text(towns, town => town, 2, 0) catch :too_uneven(needed) {
 }
 ```
 
+## Outlines
+One call nests rows of tabs until every page is short. This prints a nested index:
+```stet
+import you/spines { Outline, Row }
+
+fn print_row(outline: Outline<Char>, row: Row<Char>, towns: [Text]) {
+  for tab in row.tabs {
+    heading = "  ".repeat(row.path.size) + tab.label.text()
+    match tab.opens {
+      :page(_) => Console.print("{heading}: {towns[tab.start..tab.end].join(", ")}")
+      :row(index) => {
+        Console.print(heading)
+        print_row(outline, outline.rows[index], towns)
+      }
+    }
+  }
+}
+
+fn main() {
+  towns: List<Text> = ["Acton", "Bath", "Cadiz", "Calais", "Camden", "Delhi", "Delphi", "Derby"]
+  outline = spines.nest_text(towns, town => town, page_size: 3, width: 2, tolerance: 25)
+  print_row(outline, outline.top(), towns)
+
+  number = outline.find("Cairo".char_list())
+  Console.print("Cairo belongs on page {number}, whose path is {outline.pages[number].path}")
+}
+```
+```text
+A to C
+  A to B: Acton, Bath
+  C: Cadiz, Calais, Camden
+D: Delhi, Delphi, Derby
+Cairo belongs on page 1, whose path is [0, 1]
+```
+
+| Call | What it does |
+|-|-|
+| `nest(items, key, page_size, width, tolerance)` | Returns an `Outline` with at most `width` tabs in a row. `nest_text` and `nest_keys` take their keys as `divide_text` and `divide_keys` do. |
+| `outline.top()` | The row that divides the whole list. |
+| `row.tabs` | Its tabs, in order. Each has `start`, `end`, `size()` and `label`, with positions in the whole list. |
+| `tab.opens` | `:page(number)` for `outline.pages[number]`, or `:row(index)` for `outline.rows[index]`. |
+| `row.tolerance`, `row.path` | The tolerance that the row used, and the path of the tab that opens it. The top row's path is empty. |
+| `outline.rows` | All the rows. Each comes after those that it opens, so the top one is last. |
+| `outline.pages` | All the pages, in order. Each has `start`, `end`, `size()`, `label` and `path`, which is the position of its tab in each row from the top, counted from 0. |
+| `outline.find(key)` | Returns the number of the page for any key. Code that has only the labels gets the same page by `division.find`'s rule, either in each row or on the pages alone. |
+
+A tab is a page exactly when it holds no more than `page_size` items, or all its keys are equal. Any
+other tab opens a row that divides just its items. Each row is settled in this order:
+1. **The number of tabs.** A whole list within the page size gets one. Otherwise it's the smallest
+   number, from 2 up, for which the largest size that your tolerance allows is within the page size.
+   It's never more than `width`, or than the row's different keys.
+2. **The tolerance.** It's yours, which is 20 unless you give one. If equal keys leave no cuts within
+   it, this row alone uses the least that works.
+3. **The cuts.** If some within that tolerance keep every tab within the page size, only those count.
+   Of those that count, the shortest win, as in a division.
+
+An outline is refused only as `:unsorted(position)`, or as `:too_few_keys(0)` for an empty list. A
+`page_size` below 1, a `width` below 2 or a negative `tolerance` is the caller's mistake, and panics.
+
 ## Speed
 Time grows with the number of items times the number of ranges, and is less with a tight tolerance.
 Memory grows mainly with the list, whose keys a `Division` keeps. At the default tolerance, 20,000
@@ -79,6 +139,11 @@ memory: at 2,000%, those 1,000 ranges took 40 to 55 s.
 
 For many thousands of ranges, it is far quicker to make a few and subdivide them. But each
 `subdivide` moves all the later ranges, so halving each of 20,000 ranges took 5 s.
+
+Each row of an outline costs about what dividing its items would. A million keys in pages of 50 took
+0.2 s with a width of 12, and 3 s with a width of 1,000. Common keys loosen the rows, which is slower:
+0.8 s with a width of 12, and 6 s with 100. Depth has no limit, but every page and row keeps its own
+path. Keys that nest 10,000 rows deep took 2 s.
 
 ## What's proved
 These are proved of `divide`, `divide_text`, `divide_keys`, `find` and `subdivide`. rules.stet
@@ -101,6 +166,22 @@ defines most of the terms.
   refused, nothing changes.
 - Each call ends, and doesn't panic except for a caller's mistake or as the next section says.
 
+These are proved of `nest`, `nest_text`, `nest_keys` and an outline's `find`. outline_rules.stet
+defines the terms.
+- An outline is of the items' own keys, whole and in order.
+- Following any key down the rows, by the labels alone, ends on the page that `find` gives, and takes
+  the tabs in that page's path. It's the last page whose `label.first` isn't after the key, or else 0.
+- For an item's key, that's the page that holds the item.
+- The pages are in order, every item is on exactly one, and items with equal keys share a page.
+- No page holds more than the page size unless all its keys are equal, and no row has more tabs than
+  the width.
+- A tab is a page exactly when it should be, and any other opens a row that divides just its items.
+- Each row has the number of tabs, the tolerance and the cuts that the three steps give, apart from
+  which cuts win a tie. Its labels keep the rules of a division's.
+- A request is refused only if the keys are out of order, with the position of the first that is, or
+  if there are none.
+- Each call ends, and doesn't panic except for a caller's mistake or as the next section says.
+
 ## Where the proofs stop
 - They are for symbols that are Chars, bytes, Ints or Texts, and for a `key` that reads a field of
   the item. Other types and keys run the same code. Your own `key` may of course panic.
@@ -116,10 +197,12 @@ Apart from that sum and a caller's mistakes, the proofs above show that these ca
 - That the tolerance is 20 unless you give one.
 - That the most even cuts win a tie.
 - That `key` is called once for each item, and that texts sorted by `<` are in order as keys.
-- What `label.text` and `label.text_with` write, what `range.size()` returns, and the wording of a
-  refusal.
+- What `label.text` and `label.text_with` write, what `size()` returns for a range, a tab or a page,
+  and the wording of a refusal.
+- That `outline.rows` has no rows besides those that the top one leads to.
 - That a caller's mistake panics.
 - That floats as symbols don't compile, and nor does `label.text` for anything but Chars.
 
-The tests compare short lists with a model that tries every set of cuts, and divide 20,000 names.
-test/million.stet divides a million.
+The tests compare short lists with models that try every set of cuts, and divide and nest 20,000
+names. test/million.stet divides a million. test/million_outline.stet nests a million, and builds an
+outline that's 4,999 rows deep.
