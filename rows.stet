@@ -17,7 +17,8 @@ fn plan_row<S: Ordered + Copy + Owned>(
   end: Size,
   layout: Layout,
 ) -> Plan<S> {
-  proved require start < end <= keys.size and keys.is_sorted() and is_boundary(keys, start)
+  require start < end <= keys.size
+  proved require keys.is_sorted() and is_boundary(keys, start)
   proved require are_costs(keys, all_costs)
   claim never panics except [cuts.add_cost, "deep recursion"]
   claim divides(keys, result.ranges, start, end)

@@ -2,6 +2,7 @@
 
 import spines { Outline, Row }
 
+// allow(may-not-terminate): a tab only opens a row that comes earlier in `outline.rows`.
 fn print_row(outline: Outline<Char>, row: Row<Char>, towns: [Text]) {
   for tab in row.tabs {
     heading = "  ".repeat(row.path.size) + tab.label.text()
