@@ -1,11 +1,12 @@
 # Notes
 
 ## Open questions about the spec
-- **Should an outline also prefer cuts that make every tab a page, when one page has to be too big?**
-  The ticket prefers cuts that keep every tab "within the page size", and that's taken literally. So
-  in a row with more equal keys than a page holds, the shortest cuts win even if they cost a click.
-  Ames, Bell, Bird, Boyd and five of Smith, with page size 2 and width 3, get "A | B | S", where "B"
-  opens a row. The alternative is "A to Be | Bi to Bo | S", which are all pages.
+- **Should a label's first half drop its marks too, though readers would then open the wrong tab?**
+  The ticket on stray commas says that each half drops them. That clashes with rules 1 and 9, so only
+  the last half does. A first half ends on the one symbol that tells it from the key before it. Ames,
+  "Van Buren", "Van, Al" and Young are written "A to Van | Van, to Y". With "Van to Y", a reader would
+  look for Van Buren in the second tab. One alternative is to write on past the marks, as in
+  "Van, A to Y", but a label would have to hold more of its key than it does.
 
 ## Rules that must always hold
 Of a division:
@@ -39,9 +40,18 @@ Of an outline:
 17. My request is refused only if my items are out of order, or there are none. A valid request never
     panics.
 
+Of a label of characters that's written with no separator:
+
+18. Each written half is a prefix of its key, and is empty only if the key is.
+19. A written label never runs backward.
+20. A label with no mark at the end of either half is written with all of both. The marks are the
+    space, the comma, the period, the hyphen (-) and the plain apostrophe (').
+21. Rules 1 and 9 also hold for a reader, who has only the written labels.
+
 ## Other rules
 - Only a label's first half counts toward "shortest", and not that of the first range.
 - An outline's rows break ties, and label their tabs, as a subdivided range's parts do.
+- In a row with more equal keys than a page holds, the shortest cuts win even if they cost a click.
 - Of equally short cuts, those win whose total distance from perfectly even cuts is least. That may
   not hold once items × ranges × ranges passes 2^63, which takes over two million items. The cuts
   are then still the shortest.
@@ -50,5 +60,6 @@ Of an outline:
 - A key that the next key starts with is shown whole, so "A to Ann" may be followed by "Anna to B".
 - The first label starts, and the last one ends, with a single symbol unless it would run backward.
 - An empty key is allowed. It comes first, and its half of a label is empty, as in " to D".
-- A space at the end of a label's half is written as it is: "De Luca" after "De" is labeled "De ".
+- A written label's last half drops the marks at its end, until it would be empty or come before the
+  first half. The first half keeps its own, for rule 21: "De Luca" after "De" starts at "De ".
 - Labels aren't made longer to end on a whole grapheme. To get that, use graphemes as the symbols.
