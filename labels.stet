@@ -8,18 +8,39 @@ pub data Label<S: Owned> { first: List<S>, last: List<S> }
 // A symbol that needs no separator. Any other could run into the next, as in [1, 11] and [11, 1].
 trait Character {
   else "For symbols that aren't Chars, call `text_with` and give it a separator."
+
+  // Whether it would look like a typing mistake at the end of a label.
+  is_mark(self) -> Bool
 }
 
-Char is Character
+Char is Character {
+  fn is_mark(self) -> Bool { self is ' ' | ',' | '.' | '-' | '\'' }
+}
 
-// Writes "Ca to Del", or just "Q" if the two halves are the same.
-pub fn Label.text<S: Character + Shown + Equal + Owned>(self, between: Str = " to ") -> Text {
+// Writes "Ca to Del", or just "Q" if the two halves are the same. The last half drops the spaces,
+// commas, periods, hyphens and apostrophes at its end, short of being empty or running backward.
+pub fn Label.text<S: Character + Shown + Ordered + Copy + Owned>(
+  self,
+  between: Str = " to ",
+) -> Text {
   claim never panics
 
-  @text_with("", between)
+  as_written(self).text_with("", between)
 }
 
-// The same for any symbols, with `separator` between those of each half, as in "1.11 to 2".
+// The halves that `text` writes. The first keeps its marks, since its last symbol is all that tells
+// it from the key before it. If "Van," became "Van", readers would look there for "Van Buren".
+pub fn as_written<S: Character + Ordered + Copy + Owned>(label: Label<S>) -> Label<S> {
+  Label { first, last } = label
+  if last < first { return label }  // Only a label that a caller built can run backward.
+
+  least = max(forward_length(first, last), 1)
+  var size = last.size
+  while size > least and last[size - 1].is_mark() { size -= 1 }
+  Label { first, last: last[..size] }
+}
+
+// Writes every symbol, of any type, with `separator` between those of each half, as in "1.11 to 2".
 pub fn Label.text_with<S: Shown + Equal + Owned>(
   self,
   separator: Str,
@@ -37,6 +58,11 @@ fn text_of<S: Shown>(symbols: [S], separator: Str) -> Text {
 
 // The position, counting from 1, of the first symbol at which two keys part.
 pub fn parting_length<S: Equal>(a: [S], b: [S]) -> Size { a.common_prefix(b).size + 1 }
+
+// The length of the shortest prefix of `key` that doesn't come before `first`, if there is one.
+fn forward_length<S: Equal>(first: [S], key: [S]) -> Size {
+  min(parting_length(first, key), first.size)
+}
 
 // Labels the keys from start up to end. Each half of the label is just long enough to tell it from
 // the neighboring key outside the range, or is one symbol long if there is no such key.
@@ -56,7 +82,7 @@ pub fn label_of<S: Ordered + Copy + Owned>(keys: [List<S>], start: Size, end: Si
   first = first_key.first_items(from_previous)
 
   // "Del to D" would seem to run backward, so it becomes "Del to Dy".
-  from_first = min(parting_length(first, last_key), first.size)
+  from_first = forward_length(first, last_key)
   proof parting_tells(keys, start, start - 1, from_previous)
   proof parting_tells(keys, end - 1, end, from_next)
   proof if first_key <= last_key { parting_runs_forward(first, last_key, from_first) }

@@ -1,0 +1,67 @@
+// How labels that end on a mark are written, through the public calls.
+
+import spines { Division }
+
+fn divided(names: [Text], count: Int) -> Division<Char> {
+  spines.divide_text(names, name => name, count, 0)
+}
+
+fn texts(division: Division<Char>) -> List<Text> {
+  division.ranges.map(range => range.label.text())
+}
+
+fn written(names: List<Text>, count: Int) -> List<Text> { texts(divided(names, count)) }
+
+const directory: List<Text> = ["Adams, Jo", "Barr, Al", "Barrett, Di", "Cole, Ed"]
+
+test "a label doesn't end on a comma" {
+  expect written(directory, 2) == ["A to Barr", "Barre to C"]
+  expect divided(directory, 2).ranges[0].label.text("-") == "A-Barr"
+}
+
+test "the label still holds the comma, and writes it if there's a separator" {
+  label = divided(directory, 2).ranges[0].label
+  expect label.last == "Barr,".char_list()
+  expect label.text_with("") == "A to Barr,"
+  expect label.text_with("/") == "A to B/a/r/r/,"
+}
+
+test "a label doesn't end on a space or a hyphen" {
+  expect written(["Cole", "De Luca", "Dean", "Evans"], 2) == ["C to De", "Dea to E"]
+  expect written(["Ames", "Day-Lewis", "Dayton", "Evans"], 2) == ["A to Day", "Dayt to E"]
+}
+
+test "several marks are dropped, but only at the end" {
+  expect written(["Rye", "St. Ives", "St.John", "Troy"], 2) == ["R to St", "St.J to T"]
+}
+
+test "halves that become the same are written once" {
+  expect written(["O'Brien", "O'Neil", "Oakes", "Owen"], 2) == ["O", "Oa to Ow"]
+}
+
+test "a mark stays if the label would run backward without it" {
+  expect written(["Ames", "Van Buren", "Van Dyke", "Van, Al", "Vance", "Young"], 3)
+    == ["A to Van B", "Van D to Van,", "Vanc to Y"]
+}
+
+test "a half that's one mark stays, and so does other punctuation" {
+  expect written(["'t Hooft", "Ames", "Bell", "Cole"], 2) == ["' to A", "B to C"]
+  expect written(["Basic", "C#", "Cobol", "Dart"], 2) == ["B to C#", "Co to D"]
+}
+
+test "tabs, pages and subdivided parts drop their marks too" {
+  outline = spines.nest_text(directory, name => name, page_size: 2, width: 2, tolerance: 0)
+  expect outline.top().tabs.map(tab => tab.label.text()) == ["A to Barr", "Barre to C"]
+  expect outline.pages.map(page => page.label.text()) == ["A to Barr", "Barre to C"]
+
+  var division = divided(directory, 1)
+  division.subdivide(0, 2, 0)
+  expect texts(division) == ["A to Barr", "Barre to C"]
+}
+
+test "a first half keeps the mark that tells it from the range before" {
+  expect written(["Cole", "De", "De Luca", "Evans"], 2) == ["C to De", "De  to E"]
+  expect written(["Ames", "Van Buren", "Van, Al", "Young"], 2) == ["A to Van", "Van, to Y"]
+  expect written(["Berg", "Berg Jr", "Berg, Al", "Berg-Olsen"], 4)
+    == ["B to Berg", "Berg ", "Berg,", "Berg-"]
+}
