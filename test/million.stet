@@ -14,6 +14,14 @@ fn check_lookups(tabs: Division<Char>, names: [Text]) {
   }
 }
 
+// Each half has a million marks or more, which is too many to compare again after every drop.
+fn check_long_marks() {
+  dots = ".".repeat(1_000_000)
+  names: List<Text> = ["a{dots}", "a{dots}-{dots}.", "a{dots}-{dots}b"]
+  label = spines.divide_text(names, name => name, 3, 0).ranges[1].label
+  require_that(label.text() == "a{dots}-", "the last half drops marks until it's the first")
+}
+
 fn main() {
   names = List.filled_by(1_000_000, n => n.zero_pad(6))
   var tabs = spines.divide_text(names, name => name, 10)
@@ -29,4 +37,5 @@ fn main() {
   singles = spines.divide_text(names, name => name, names.size, 0)
   require_that(singles.ranges.all(range => range.size() == 1), "each name has its own range")
   check_lookups(singles, names)
+  check_long_marks()
 }

@@ -1,6 +1,7 @@
 // How labels that end on a mark are written, through the public calls.
 
-import spines { Division }
+import random
+import spines { Division, Label }
 
 fn divided(names: [Text], count: Int) -> Division<Char> {
   spines.divide_text(names, name => name, count, 0)
@@ -64,4 +65,63 @@ test "a first half keeps the mark that tells it from the range before" {
   expect written(["Ames", "Van Buren", "Van, Al", "Young"], 2) == ["A to Van", "Van, to Y"]
   expect written(["Berg", "Berg Jr", "Berg, Al", "Berg-Olsen"], 4)
     == ["B to Berg", "Berg ", "Berg,", "Berg-"]
+}
+
+// Short names that are mostly marks, so that many differ only by one.
+fn random_names(edit rng: random.Rng) -> List<Text> {
+  symbols = " #',-.ab".char_list()
+  names = List.filled_by(40, _ => {
+    Text.from_chars(List.filled_by(rng.below(5), _ => symbols[rng.below(symbols.size)]))
+  })
+
+  names.sorted()
+}
+
+// What a reader sees of a label. No name has a "|" in it.
+fn halves_seen(label: Label<Char>) -> (Text, Text) {
+  text = label.text("|")
+  (first, last) = text.cut('|')
+  (first, last else first)
+}
+
+fn reader_picks(labels: [Label<Char>], name: Str) -> Int {
+  labels.find_last_where(label => halves_seen(label).0 <= name) else 0
+}
+
+fn check_halves(label: Label<Char>, names: [Text]) {
+  (first, last) = halves_seen(label)
+  (first_name, last_name) = (names[0], names[names.size - 1])
+  expect first_name.starts_with(first) and first.is_empty() == first_name.is_empty()
+  expect last_name.starts_with(last) and last.is_empty() == last_name.is_empty()
+  expect first <= last
+}
+
+test "the written labels lead a reader to each name's range" (seed: u32) {
+  var rng = random.new(seed)
+  names = random_names(edit rng)
+  var division = divided(names, 1)
+  division.subdivide(0, 1 + rng.below(Set.of(names).size), 10_000)
+  labels = division.ranges.map(range => range.label)
+  for index, range in division.ranges {
+    check_halves(range.label, names[range.start..range.end])
+    expect names[range.start..range.end].all(name => reader_picks(labels, name) == index)
+  }
+}
+
+test "the written labels lead a reader to each name's tabs and page" (seed: u32) {
+  var rng = random.new(seed)
+  names = random_names(edit rng)
+  outline = spines.nest_text(names, name => name, 1 + rng.below(4), 2 + rng.below(3))
+  for row in outline.rows {
+    labels = row.tabs.map(tab => tab.label)
+    for index, tab in row.tabs {
+      check_halves(tab.label, names[tab.start..tab.end])
+      expect names[tab.start..tab.end].all(name => reader_picks(labels, name) == index)
+    }
+  }
+
+  page_labels = outline.pages.map(page => page.label)
+  for number, page in outline.pages {
+    expect names[page.start..page.end].all(name => reader_picks(page_labels, name) == number)
+  }
 }
