@@ -24,6 +24,8 @@ pub fn Label.text<S: Character + Shown + Ordered + Copy + Owned>(
   between: Str = " to ",
 ) -> Text {
   claim never panics
+  claim terminates
+  claim result == as_written(self).text_with("", between)
 
   as_written(self).text_with("", between)
 }
@@ -31,12 +33,28 @@ pub fn Label.text<S: Character + Shown + Ordered + Copy + Owned>(
 // The halves that `text` writes. The first keeps its marks, since its last symbol is all that tells
 // it from the key before it. If "Van," became "Van", readers would look there for "Van Buren".
 pub fn as_written<S: Character + Ordered + Copy + Owned>(label: Label<S>) -> Label<S> {
+  claim result.first == label.first and label.last.starts_with(result.last)
+  claim result.last.is_empty() == label.last.is_empty()
+  claim if label.first <= label.last { result.first <= result.last }
+
+  // Only marks are dropped, and as many as may be.
+  claim every at in result.last.size..label.last.size { label.last[at].is_mark() }
+  claim if result.last.size > 1 and result.last[result.last.size - 1].is_mark() {
+    result.last[..result.last.size - 1] < result.first
+  }
+
   Label { first, last } = label
   if last < first { return label }  // Only a label that a caller built can run backward.
 
   least = max(forward_length(first, last), 1)
+  proof parting_runs_forward(first, last, forward_length(first, last))
   var size = last.size
-  while size > least and last[size - 1].is_mark() { size -= 1 }
+  while size > least and last[size - 1].is_mark() {
+    invariant every at in size..last.size { last[at].is_mark() }
+
+    size -= 1
+  }
+
   Label { first, last: last[..size] }
 }
 

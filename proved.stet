@@ -1,7 +1,8 @@
 // This file is only here for its proofs, and the package's users can't import it.
 
 import ./cuts
-import ./spines { Count, Layout, Percent }
+import ./labels { as_written }
+import ./spines { Count, Label, Layout, Percent }
 
 pub data Request { count: Count, tolerance: Percent }
 pub data Session { at: Size, first: Request, subdivisions: List<(Size, Request)> }
@@ -98,6 +99,64 @@ pub fn text_is_on_page(items: [Item<Text>], at: Size, layout: Layout) -> Bool {
   proof spines.each_item_has_one_page(outline, at)
   page = outline.pages[outline.find(items[at].key.char_list())]
   page.start <= at < page.end
+}
+
+spec fn ends_on_mark(half: [Char]) -> Bool { half.last() is some(' ' | ',' | '.' | '-' | '\'') }
+
+// A written label has lost only marks. It ends on one only if it couldn't do without it.
+pub proof fn drops_just_marks(label: Label<Char>) {
+  spec last = as_written(label).last
+  claim every size in last.size + 1..label.last.size + 1 { ends_on_mark(label.last[..size]) }
+  claim if ends_on_mark(last) { last.size == 1 or last[..last.size - 1] < label.first }
+}
+
+pub proof fn unmarked_label_is_whole(label: Label<Char>, between: Str) {
+  require not ends_on_mark(label.last)
+  claim label.text(between) == label.text_with("", between)
+}
+
+// Whether these are fit to write for the keys from `start` up to `end`. The first half comes after
+// the earlier keys and no others, so it leads a reader to this range's keys and past none.
+spec fn suits_reader(keys: [List<Char>], start: Int, end: Int, written: Label<Char>) -> Bool {
+  0 <= start < end <= keys.size
+    and keys[start].starts_with(written.first)
+    and keys[end - 1].starts_with(written.last)
+    and written.first.is_empty() == keys[start].is_empty()
+    and written.last.is_empty() == keys[end - 1].is_empty()
+    and written.first <= written.last
+    and every at, key in keys { start == 0 or (key < written.first) == (at < start) }
+}
+
+proof fn range_suits_reader(keys: [List<Char>], range: spines.Range<Char>) {
+  require keys.is_sorted(), spines.is_well_labeled(keys, range)
+  claim suits_reader(keys, range.start, range.end, as_written(range.label))
+}
+
+pub proof fn ranges_suit_reader(division: spines.Division<Char>, index: Size) {
+  require index < division.ranges.size
+
+  spec range = division.ranges[index]
+  claim suits_reader(division.keys, range.start, range.end, as_written(range.label))
+
+  range_suits_reader(division.keys, range)
+}
+
+pub proof fn pages_suit_reader(outline: spines.Outline<Char>, number: Size) {
+  require number < outline.pages.size
+
+  spec page = outline.pages[number]
+  claim suits_reader(outline.keys, page.start, page.end, as_written(page.label))
+
+  range_suits_reader(outline.keys, spines.page_ranges(outline.pages)[number])
+}
+
+pub proof fn tabs_suit_reader(outline: spines.Outline<Char>, row: Size, position: Size) {
+  require row < outline.rows.size, position < outline.rows[row].tabs.size
+
+  spec tab = outline.rows[row].tabs[position]
+  claim suits_reader(outline.keys, tab.start, tab.end, as_written(tab.label))
+
+  range_suits_reader(outline.keys, spines.tab_ranges(outline.rows[row].tabs)[position])
 }
 
 // A generic function's claims are proved for the types and closures that it's called with.
