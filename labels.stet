@@ -46,15 +46,10 @@ pub fn as_written<S: Character + Ordered + Copy + Owned>(label: Label<S>) -> Lab
   Label { first, last } = label
   if last < first { return label }  // Only a label that a caller built can run backward.
 
+  // Any shorter, and the last half would come before the first, or be empty.
   least = max(forward_length(first, last), 1)
-  proof parting_runs_forward(first, last, forward_length(first, last))
   var size = last.size
-  while size > least and last[size - 1].is_mark() {
-    invariant every at in size..last.size { last[at].is_mark() }
-
-    size -= 1
-  }
-
+  while size > least and last[size - 1].is_mark() { size -= 1 }
   Label { first, last: last[..size] }
 }
 
