@@ -43,8 +43,8 @@ use the same key, and labels are prefixes of that key.
 | `division.find(key)` | Returns the index of the range for any key: the last one whose `label.first` isn't after the key, or else 0. Code that has only the labels can do the same. |
 | `division.subdivide(index, count, tolerance)` | Replaces one range with `count` parts, which are then `ranges[index..index + count]`. |
 | `label.first`, `label.last` | Prefixes of the range's first and last keys. |
-| `label.text(between)` | Writes "Ca to Del", or just "D" if the halves are the same. `between` is " to " unless you give one. It's only for Chars. |
-| `label.text_with(separator, between)` | The same for any symbols, with `separator` between them: "." writes "1.11 to 2". Use one that no symbol contains, or "" for single digits or graphemes. |
+| `label.text(between)` | Writes "Ca to Del", or just "D" if the halves are the same. `between` is " to " unless you give one. It's only for Chars, and drops the [marks](#marks) at the label's end. |
+| `label.text_with(separator, between)` | Writes every symbol, of any type, with `separator` between them: "." writes "1.11 to 2". Use one that no symbol contains, or "" for single digits or graphemes. |
 
 A symbol can be of any ordered type that holds no float. A NaN has no place in the order, so with
 floats a call doesn't compile. Convert them to an Int or a Decimal.
@@ -53,6 +53,21 @@ floats a call doesn't compile. Convert them to an Int or a Decimal.
 20 unless you give one. The whole numbers on either side of the average are always allowed, and a
 range is never empty. A `count` below 1, a negative `tolerance` or an `index` that no range has is
 the caller's mistake, and panics.
+
+## Marks
+The marks are the space, the comma, the period, the hyphen (-) and the plain apostrophe (').
+`label.text` drops them from the end of the last half, one at a time, and stops where that half would
+be empty or come before the first. `label.last` still has them, and `text_with` writes them.
+
+| `first` | `last` | `text()` | Why |
+|-|-|-|-|
+| "R" | "St. " | "R to St" | Both marks are dropped. |
+| "O" | "O'" | "O" | The halves are then the same. |
+| "Van D" | "Van," | "Van D to Van," | "Van" comes before "Van D". |
+| "Van," | "Y" | "Van, to Y" | The first half keeps its marks. |
+
+A first half ends on the one symbol that tells it from the range before. If "Van, to Y" lost its
+comma, readers would look there for "Van Buren", which is in the earlier range.
 
 ## Refusals
 The package never quietly gives you something other than you asked for. It fails with a `Refusal`,
@@ -183,6 +198,15 @@ defines the terms.
   if there are none.
 - Each call ends, and doesn't panic except for a caller's mistake or as the next section says.
 
+These are proved of the two halves that `label.text` writes, for any range, tab or page. proved.stet
+has the claims. Putting the halves together as text is only tested.
+- Each is a prefix of its key, and is empty only if the key is. The last doesn't come before the first.
+- The first is all of `label.first`. Unless it starts the list, it comes after every earlier key and
+  no other, so it leads a reader where `find` does.
+- The last loses nothing but marks from its end. It still ends on one only if dropping that would
+  leave it empty, or before the first.
+- If `label.last` doesn't end on a mark, `text` writes what `text_with("")` does.
+
 ## Where the proofs stop
 - They are for symbols that are Chars, bytes, Ints or Texts, and for a `key` that reads a field of
   the item. Other types and keys run the same code. Your own `key` may of course panic.
@@ -198,12 +222,13 @@ Apart from that sum and a caller's mistakes, the proofs above show that these ca
 - That the tolerance is 20 unless you give one.
 - That the most even cuts win a tie.
 - That `key` is called once for each item, and that texts sorted by `<` are in order as keys.
-- What `label.text` and `label.text_with` write, what `size()` returns for a range, a tab or a page,
-  and the wording of a refusal.
+- How `label.text` and `label.text_with` turn two halves into text, what `size()` returns for a range,
+  a tab or a page, and the wording of a refusal.
 - That `outline.rows` has no rows besides those that the top one leads to.
 - That a caller's mistake panics.
 - That floats as symbols don't compile, and nor does `label.text` for anything but Chars.
 
 The tests compare short lists with models that try every set of cuts, and divide and nest 20,000
 names. test/million.stet divides a million. test/million_outline.stet nests a million, and builds an
-outline that's 4,999 rows deep.
+outline that's 4,999 rows deep. Labels' texts are compared with a model that drops one mark at a time,
+and tests/marks.tests looks names up by those texts alone.
