@@ -164,47 +164,50 @@ path. Keys that nest 10,000 rows deep took 2 s.
 ## What's proved
 These are proved of `divide`, `divide_text`, `divide_keys`, `find` and `subdivide`. rules.stet
 defines most of the terms.
-- A division is of the items' own keys, whole and in order.
+- A division keeps each item's whole key, in the items' order.
 - Looking up an item's key leads to the range that holds it, also after any subdivisions.
 - Looking up any key at all gives the last range whose `label.first` isn't after it, or else 0. An
   item with that key could go in that range, and the list would still be in order.
 - Every item is in exactly one range, and items with equal keys are in the same one.
 - There are as many ranges as you asked for, and each one's size is within the tolerance.
-- No other such cuts have a smaller total length of distinguishing prefixes. A cut's prefix is the
-  `label.first` of the range after it, which is the shortest that tells its key from the one before.
-- A label's halves are prefixes of its range's first and last keys. Each is the shortest that tells
-  its key from the neighbor outside the range, without the label running backward. If no prefix
-  does, it's the whole key.
-- A request is refused only if the keys are out of order, or no such cuts exist. The refusal gives
+- Of all the cuts that do that and keep equal keys together, none have shorter distinguishing prefixes
+  in all. That total counts `label.first` of every range but the first, and never `label.last`.
+- `label.first` and `label.last` are prefixes of the range's first and last keys. Each is the shortest
+  that tells its key from the neighbor outside the range, without the label running backward. If no
+  prefix does, it's the whole key.
+- A request is refused only if the keys are out of order, or no cuts can meet it. The refusal gives
   the position of the first key that's out of order, the number of different keys, or the least
   tolerance that works.
-- Subdividing keeps these rules among the parts, and leaves the other ranges as they were. If it is
-  refused, nothing changes.
+- Subdividing keeps these rules among the parts, whose sizes are measured against their own average.
+  It leaves the other ranges as they were. If it is refused, nothing changes.
 - Each call ends, and doesn't panic except for a caller's mistake or as the next section says.
 
 These are proved of `nest`, `nest_text`, `nest_keys` and an outline's `find`. outline_rules.stet
 defines the terms.
-- An outline is of the items' own keys, whole and in order.
+- An outline keeps each item's whole key, in the items' order.
 - Following any key down the rows, by the labels alone, ends on the page that `find` gives, and takes
   the tabs in that page's path. It's the last page whose `label.first` isn't after the key, or else 0.
 - For an item's key, that's the page that holds the item.
 - The pages are in order, every item is on exactly one, and items with equal keys share a page.
 - No page holds more than the page size unless all its keys are equal, and no row has more tabs than
   the width.
-- A tab is a page exactly when it should be, and any other opens a row that divides just its items.
-- Each row has the number of tabs, the tolerance and the cuts that the three steps give, apart from
-  which cuts win a tie. Its labels keep the rules of a division's.
+- A tab is a page exactly when it's within the page size, or all its keys are equal. Any other opens
+  a row that divides just its items.
+- Each row has the number of tabs, the tolerance and the cuts that the three steps under
+  [Outlines](#outlines) give, apart from which cuts win a tie. Its labels keep the rules of a division's.
 - A request is refused only if the keys are out of order, with the position of the first that is, or
   if there are none.
 - Each call ends, and doesn't panic except for a caller's mistake or as the next section says.
 
 These are proved of the two halves that `label.text` writes, for any range, tab or page. proved.stet
 has the claims. Putting the halves together as text is only tested.
-- Each is a prefix of its key, and is empty only if the key is. The last doesn't come before the first.
-- The first is all of `label.first`. Unless it starts the list, it comes after every earlier key and
-  no other, so it leads a reader where `find` does.
-- The last loses nothing but marks from its end. It still ends on one only if dropping that would
-  leave it empty, or before the first.
+- Each half is a prefix of its key, and is empty only if the key is. The last half doesn't come before
+  the first.
+- The first half is all of `label.first`, so the written halves lead where `find` does. That counts
+  every character, even a final space that a reader can't see, as in "C to De | De  to E".
+- The last half loses nothing but marks from its end, and keeps one there only if it would otherwise
+  be empty or come before the first half. Without its marks, it may also match the next range's keys,
+  as "Barr" does in "A to Barr | Barre to C".
 - If `label.last` doesn't end on a mark, `text` writes what `text_with("")` does.
 
 ## Where the proofs stop
@@ -215,8 +218,9 @@ has the claims. Putting the halves together as text is only tested.
 - They don't cover running out of memory or stack, or how long a call takes. The one recursion
   halves the number of ranges at each level.
 
-`stet add` still reports some unproved guards. Those are run-time checks that stay in the build.
-Apart from that sum and a caller's mistakes, the proofs above show that these calls never fail one.
+`stet add` still reports a loop that may not end, and some unproved guards, which are run-time checks
+that stay in the build. The proofs above show that these calls end, and never fail a guard apart from
+that sum and a caller's mistakes.
 
 ## What's only tested
 - That the tolerance is 20 unless you give one.
