@@ -39,3 +39,48 @@ All of it was through a separate program that added the package with `stet add`.
    million names in pages of 50, at a width of 1,000 and the default tolerance, took 4 s. With a
    tenth of them blank, they took 54 s. With no limit on the width, 200,000 such names took 58 s.
    README.md says that common keys are slower, but its longest time for an outline is 6 s.
+
+## 2027-01-07, of 7ba2c5d
+One small bug, in how even the ranges are, and one gap for the owner. Every lookup was right.
+
+### What I tried
+I looked where the review above didn't, again through a program that added the package.
+- What the ranges look like after a refusal's tolerance is used, or an outline loosens its own, with
+  one common key at the start, in the middle or near the end. That found the bug.
+- 1,500 divisions and outlines of 100 to 700 keys, in up to 50 ranges, against a plain search in
+  Python. Sizes, total lengths, ties by NOTES.md's rule, refusals and each row's tolerance all agreed.
+- 3,000 divisions with subdivisions, and outlines, in callers built as JavaScript and as Wasm. They
+  gave the native answers, also for keys on both sides of U+FFFF, and arguments of 2^53 - 1.
+- Outlines of 20,000 keys, with widths from 2 to a billion and tolerances from 20 to a billion. None
+  took over 4 s.
+- Memory: a million short keys took 116 MB for 12 ranges, and ten million took 1.1 GB and 2 s. The
+  keys "a", "aa" and so on, nested 9,999 rows deep, took 3.4 GB.
+- Five million keys in 4,999,950 ranges, which is past NOTES.md's limit for ties, gave ranges of
+  allowed sizes with no panic. I didn't check which cuts won the ties there.
+- A caller's mistakes panic in a built program, and `stet release` passes.
+
+### Bugs
+1. **README.md's way to get "the most even ranges that equal keys allow" makes tabs of one item,
+   where even ones would have prefixes just as short.**
+   - Input: twelve items "A", and one each of "B" to "M", in 5 ranges. A tolerance of 0 is refused with
+     `:too_uneven(150)`. Ask again with 150, as the example under "Refusals" does.
+   - The right answer has sizes 12, 3, 3, 3, 3: "A", "B to D", "E to G", "H to J", "K to M". Every cut
+     here costs one letter, so all are equally short. These are the most even ranges, and the spec
+     asks for similar-sized ones.
+   - The program gave 12, 1, 1, 5, 5: "A", "B", "C", "D to H", "I to M".
+
+   It grows with the list. Take 6,000 blank keys, and 14,000 different keys of one character each, from
+   U+4E00 up, in 12 ranges at the refusal's 260%. The sizes are 6,000, **1, 1**, 665, and eight of
+   1,666 or 1,667, where the last eleven could all be 1,272 or 1,273. An outline of them in pages of 50,
+   with a width of 12 and the default tolerance, has that same top row, with no refusal first.
+
+   These answers do keep NOTES.md's rule for ties (the least total distance from perfectly even cuts),
+   and break nothing that's proved. So that rule and README.md's promise disagree on such lists.
+
+### For the owner to decide
+1. **A label can end on a whole grapheme or drop its stray marks, but not both.** With characters as
+   the symbols, "🇦🇹 Austria", "🇨🇦 Canada", "🇩🇪 Germany" and "🇫🇷 France", in two ranges at a tolerance
+   of 0, are written with half flags: "🇦 to 🇨" and "🇩 to 🇫". The Korean names 가나, 강민, 김수 and 나라,
+   stored decomposed (NFD), give "ᄀ to 가" and "기 to ᄂ", so 강민 seems to be in neither. NOTES.md says
+   to use graphemes as the symbols. But only `text_with` writes those, so the ticket's first case is
+   then "A to Barr," again.
