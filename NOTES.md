@@ -14,7 +14,8 @@ Of a division:
 2. Items with equal keys are never separated.
 3. Every item is in exactly one range, there are as many ranges as I asked for, and each one's size
    is within my tolerance.
-4. No other cuts within my tolerance have a smaller total length of distinguishing prefixes.
+4. No other cuts within my tolerance have a smaller total length of distinguishing prefixes. None that
+   are as short give more even sizes, which means a smaller sum of squared sizes.
 5. My request is refused only if my items are out of order, or no cuts can meet it.
 6. Subdividing a range leaves the other ranges as they were, and keeps these rules among its parts.
 7. Any other key leads to the last range whose label doesn't start after it, or else to the first.
@@ -36,7 +37,7 @@ Of an outline:
 15. A row uses my tolerance, unless equal keys leave no cuts within it. Then that row alone uses the
     least that works.
 16. If some cuts within a row's tolerance keep every tab within my page size, only those count. Of
-    the cuts that count, none have a smaller total length of distinguishing prefixes than the row's.
+    the cuts that count, the row's are the shortest and then the most even, as in rule 4.
 17. My request is refused only if my items are out of order, or there are none. A valid request never
     panics.
 
@@ -52,9 +53,9 @@ Of a label of characters that's written with no separator:
 - Only a label's first half counts toward "shortest", and not that of the first range.
 - An outline's rows break ties, and label their tabs, as a subdivided range's parts do.
 - In a row with more equal keys than a page holds, the shortest cuts win even if they cost a click.
-- Of equally short cuts, those win whose total distance from perfectly even cuts is least. That may
-  not hold once items × ranges × ranges passes 2^63, which takes over two million items. The cuts
-  are then still the shortest.
+- Of cuts that tie by rule 4, those win whose total distance from perfectly even cuts is least. That
+  may not hold once items × ranges × ranges passes 2^63, which takes over two million items. Rule 4
+  then still does.
 - A label's last half is the shortest prefix that tells the range's last key from the next one. It
   grows if it would otherwise come before the first half: "Del to Dy", and not "Del to D".
 - A key that the next key starts with is shown whole, so "A to Ann" may be followed by "Anna to B".

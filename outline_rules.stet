@@ -79,7 +79,7 @@ pub spec fn is_right_tolerance<S: Ordered + Copy + Owned>(
 }
 
 // Whether the ranges are within the tolerance, and keep within the page size if any allowed cuts
-// do. No cuts that count have shorter distinguishing prefixes in all.
+// do. No cuts that count are shorter, or are as short and give more even sizes.
 pub spec fn is_best_row<S: Ordered + Copy + Owned>(
   keys: [List<S>],
   ranges: [Range<S>],
@@ -99,7 +99,7 @@ pub spec fn is_best_row<S: Ordered + Copy + Owned>(
     })
     and every other: List<Size> {
       if is_allowed(keys, other, count, tolerance) and stay_within(other, layout.page_size) {
-        ranges[1..].sum(range => range.label.first.size) <= total_length(keys, other)
+        rank_of_ranges(ranges) <= rank(keys, other)
       }
     }
 }

@@ -84,8 +84,28 @@ pub spec fn prefix_length<S: Ordered + Copy + Owned>(keys: [List<S>], at: Int) -
   if 0 < at < keys.size { keys[at - 1].common_prefix(keys[at]).size + 1 } else { 0 }
 }
 
-// Whether there are `count` ranges, each within the tolerance, and no allowed cuts have shorter
-// distinguishing prefixes in all than the ones that start these ranges' labels.
+// The sum of the squares of the ranges' sizes. The more even the sizes are, the less it is.
+pub spec fn squared_sizes(bounds: [Size]) -> Int {
+  range_list(1, bounds.size).sum(i => sizes.square(bounds[i] - bounds[i - 1]))
+}
+
+// What cuts are ranked by. The shortest come first, and of those the most even.
+pub spec fn rank<S: Ordered + Copy + Owned>(keys: [List<S>], bounds: [Size]) -> (Int, Int) {
+  (total_length(keys, bounds), squared_sizes(bounds))
+}
+
+// The same, as a caller would work it out from the ranges' labels and sizes.
+pub spec fn rank_of_ranges<S: Owned>(ranges: [Range<S>]) -> (Int, Int) {
+  require ranges.size >= 1
+
+  (
+    ranges[1..].sum(range => range.label.first.size),
+    ranges.sum(range => sizes.square(range.end - range.start)),
+  )
+}
+
+// Whether there are `count` ranges, each within the tolerance, and no allowed cuts are shorter, or
+// are as short and give more even sizes.
 pub spec fn is_best<S: Ordered + Copy + Owned>(
   keys: [List<S>],
   ranges: [Range<S>],
@@ -97,9 +117,7 @@ pub spec fn is_best<S: Ordered + Copy + Owned>(
       sizes.is_within(range.end - range.start, keys.size, count, tolerance)
     })
     and every other: List<Size> {
-      if is_allowed(keys, other, count, tolerance) {
-        ranges[1..].sum(range => range.label.first.size) <= total_length(keys, other)
-      }
+      if is_allowed(keys, other, count, tolerance) { rank_of_ranges(ranges) <= rank(keys, other) }
     }
 }
 

@@ -29,3 +29,5 @@ pub spec fn is_within(size: Int, total: Int, count: Int, tolerance: Int) -> Bool
   off = (size * count - total).abs()
   size >= 1 and (off * 100 <= total * tolerance or off < count)
 }
+
+pub spec fn square(size: Int) -> Int { size * size }

@@ -52,17 +52,27 @@ pub fn least_total_length(keys: [List<u8>], count: Int, tolerance: Int) -> Int? 
 }
 
 // The total distance from perfectly even cuts, times the number of ranges.
-pub fn distance_from_even(items: Int, cuts: [Int]) -> Int {
+fn distance_from_even(items: Int, cuts: [Int]) -> Int {
   var total = 0
   for i, at in cuts { total += (at * (cuts.size + 1) - (i + 1) * items).abs() }
   total
+}
+
+fn squared_sizes(items: Int, cuts: [Int]) -> Int {
+  bounds = [0].list() + cuts + [items]
+  List.filled_by(cuts.size + 1, i => (bounds[i + 1] - bounds[i]).pow(2)).sum()
+}
+
+// Of equally short cuts, those win for which this is least.
+pub fn unevenness(items: Int, cuts: [Int]) -> (Int, Int) {
+  (squared_sizes(items, cuts), distance_from_even(items, cuts))
 }
 
 fn check_most_even(keys: [List<u8>], cuts: [Int], tolerance: Int) {
   length = total_length(keys, cuts, tolerance)
   for other in all_cuts(keys.size, cuts.size + 1) {
     if total_length(keys, other, tolerance) == length {
-      expect distance_from_even(keys.size, cuts) <= distance_from_even(keys.size, other)
+      expect unevenness(keys.size, cuts) <= unevenness(keys.size, other)
     }
   }
 }
@@ -172,6 +182,16 @@ test "a subdivision is as short as the best of all cuts, and leaves the other ra
   }
 
   expect 150 < subdivided < 450  // Both outcomes were tried.
+}
+
+test "no equally short cuts are more even, whichever keys are common" (seed: u32) {
+  // Keys of one symbol make all cuts equally short.
+  var rng = random.new(seed)
+  others: Keys = List.filled_by(8, _ => [u8(rng.below(30))])
+  keys = (others + List.filled(rng.below(5), others[0])).sorted()
+  count = 1 + rng.below(Set.of(keys).size)
+  ranges = spines.divide_keys(keys, count, 1_000).ranges
+  check_most_even(keys, ranges[1..].map(range => Int(range.start)), 1_000)
 }
 
 test "a key that no item has leads where the labels say" (seed: u32) {

@@ -45,7 +45,7 @@ fn expected_cuts(keys: [List<u8>], count: Int, tolerance: Int, page_size: Int) -
     cuts => (
       largest_tab(keys.size, cuts) > page_size,
       model.total_length(keys, cuts, tolerance) else never,
-      model.distance_from_even(keys.size, cuts),
+      model.unevenness(keys.size, cuts),
       cuts.reversed(),
     )
   )
