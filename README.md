@@ -54,6 +54,10 @@ floats a call doesn't compile. Convert them to an Int or a Decimal.
 range is never empty. A `count` below 1, a negative `tolerance` or an `index` that no range has is
 the caller's mistake, and panics.
 
+Of the cuts within the tolerance, the shortest win, even if longer ones would be more even. Of equally
+short cuts, those win whose ranges have the least sum of squared sizes. If some still tie, those win
+that have the least total distance from perfectly even cuts.
+
 ## Marks
 The marks are the space, the comma, the period, the hyphen (-) and the plain apostrophe (').
 `label.text` drops them from the end of the last half, one at a time, and stops where that half would
@@ -79,7 +83,7 @@ which says what would be accepted.
 | `:too_few_keys(found)` | There are only that many different keys, and each range needs its own. For an empty list it is 0. |
 | `:too_uneven(needed)` | Equal keys leave no cuts within the tolerance. `needed` is the least tolerance that works. |
 
-To settle for the most even ranges that equal keys allow, ask again:
+To settle for the least tolerance that equal keys allow, ask again:
 ```stet
 tabs = spines.divide_text(towns, town => town, 2, 0) catch :too_uneven(needed) {
   spines.divide_text(towns, town => town, 2, needed)
@@ -141,7 +145,7 @@ other tab opens a row that divides just its items. Each row is settled in this o
 2. **The tolerance.** It's yours, which is 20 unless you give one. If equal keys leave no cuts within
    it, this row alone uses the least that works.
 3. **The cuts.** If some within that tolerance keep every tab within the page size, only those count.
-   Of those that count, the shortest win, as in a division.
+   Of those that count, the shortest win, and then the most even, as in a division.
 
 An outline is refused only as `:unsorted(position)`, or as `:too_few_keys(0)` for an empty list. A
 `page_size` below 1, a `width` below 2 or a negative `tolerance` is the caller's mistake, and panics.
@@ -172,6 +176,7 @@ defines most of the terms.
 - There are as many ranges as you asked for, and each one's size is within the tolerance.
 - Of all the cuts that do that and keep equal keys together, none have shorter distinguishing prefixes
   in all. That total counts `label.first` of every range but the first, and never `label.last`.
+- No such cuts that are equally short give a smaller sum of squared sizes.
 - `label.first` and `label.last` are prefixes of the range's first and last keys. Each is the shortest
   that tells its key from the neighbor outside the range, without the label running backward. If no
   prefix does, it's the whole key.
@@ -194,7 +199,8 @@ defines the terms.
 - A tab is a page exactly when it's within the page size, or all its keys are equal. Any other opens
   a row that divides just its items.
 - Each row has the number of tabs, the tolerance and the cuts that the three steps under
-  [Outlines](#outlines) give, apart from which cuts win a tie. Its labels keep the rules of a division's.
+  [Outlines](#outlines) give, apart from which win if they're equally short and equally even. Its
+  labels keep the rules of a division's.
 - A request is refused only if the keys are out of order, with the position of the first that is, or
   if there are none.
 - Each call ends, and doesn't panic except for a caller's mistake or as the next section says.
@@ -224,7 +230,7 @@ that sum and a caller's mistakes.
 
 ## What's only tested
 - That the tolerance is 20 unless you give one.
-- That the most even cuts win a tie.
+- Which cuts win if they're equally short and equally even.
 - That `key` is called once for each item, and that texts sorted by `<` are in order as keys.
 - How `label.text` and `label.text_with` turn two halves into text, what `size()` returns for a range,
   a tab or a page, and the wording of a refusal.

@@ -1,26 +1,20 @@
-// Chooses the cheapest places to cut a list, by dynamic programming.
+// Chooses the cheapest places to cut a list, and of those the most even, by dynamic programming.
 //
-// A position counts the items before it. Row n of the table has, for each position, the best score
+// A position counts the items before it. Row n of the table has, for each position, the best totals
 // of n ranges that end there. Only a few rows are kept at a time and the others are worked out
 // again, which takes about twice as long, and keeps memory from growing with the number of ranges.
 
 part cuts_proof
 
-import ./sizes { Count, Sizes }
-import ./window
+import ./sizes { Count, Sizes, square }
+import ./starts { Start, Starts }
 
 // `costs` has an entry for each position, from 0 to the number of items. It's what it costs to end
 // a range there, or none if no range may.
-pub data Problem { costs: List<Size?>, count: Count, sizes: Sizes } where count < costs.size
+pub data Problem { costs: [Size?], count: Count, sizes: Sizes } where count < costs.size
 
-// Drift only breaks ties. It adds up how far each cut is from where equal ranges would put it.
-// Millions of ranges can take it past the largest Int, so it stops there. That can only lose a
-// tie-break, and an i128 would make the search up to 30% slower.
-type Score { cost: Int, drift: Int }
-Score is Ordered
-
-// The scores of `count` ranges that end at each position from `first` on.
-type Row { count: Size, first: Size, scores: List<Score?> }
+// Where `count` ranges can end, and so the next one can start.
+type Row { count: Size, starts: Starts }
 
 // A cell of the table that the search has to reach: `count` ranges that finish at `end`.
 type Goal { count: Size, end: Size }
@@ -32,7 +26,7 @@ pub fn cheapest_bounds(problem: Problem) -> List<Size>? {
   claim if result is some(bounds) { is_solution(problem, bounds) }
   claim every other: List<Size> {
     if is_solution(problem, other) {
-      result is some(bounds) and total_cost(problem, bounds) <= total_cost(problem, other)
+      result is some(bounds) and rank(problem, bounds) <= rank(problem, other)
     }
   }
 
@@ -40,14 +34,15 @@ pub fn cheapest_bounds(problem: Problem) -> List<Size>? {
   _ = try problem.costs[end]
   prove every other: List<Size> {
     if is_solution(problem, other) {
-      least(problem, problem.count, end) is some(cost) and cost <= total_cost(problem, other)
+      least(problem, problem.count, end) is some(lowest) and lowest <= rank(problem, other)
     }
   } by {
-    none_is_cheaper(problem, other, problem.count)
+    none_is_better(problem, other, problem.count)
   }
 
-  origin = Row { count: 0, first: 0, scores: [Score { cost: 0, drift: 0 }] }
-  bounds = try bounds_from(problem, origin, Goal { count: problem.count, end })
+  var starts = Starts(problem.sizes, 1)
+  starts.add(Start { at: 0, cost: 0 })
+  bounds = try bounds_from(problem, Row { count: 0, starts }, Goal { count: problem.count, end })
   proof best_steps_add_up(problem, bounds, problem.count)
   bounds
 }
@@ -74,9 +69,10 @@ fn bounds_from(problem: Problem, row: Row, goal: Goal) -> List<Size>? {
   }
 
   if goal.count == row.count + 1 {
-    best = row.best_indexes(problem.sizes, goal.end, 1)[0]
-    proof window_is_least(problem, row, goal, goal.end, best)
-    return [row.first + try best, goal.end]
+    var begun: Size = 0
+    best = row.starts.best(goal.end, edit begun)
+    proof best_is_least(problem, row, goal, goal.end, best)
+    return [(try best).at, goal.end]
   }
 
   middle = (row.count + goal.count) / 2
@@ -104,67 +100,67 @@ fn next_row(problem: Problem, row: Row, goal: Goal) -> Row {
   claim never panics except [add_cost]
   claim result.count == row.count + 1 and is_right(problem, result, goal)
 
-  sizes = problem.sizes
   count = row.count + 1
-  left = i128(goal.count - count)
-  low = max(goal.end - left * sizes.max, row.first + sizes.min)
-  high = min(goal.end - left * sizes.min, row.first + row.scores.size - 1 + sizes.max)
+  (low, high) = next_span(problem, row, goal)
+  var starts = Starts(problem.sizes, high - low), begun: Size = 0
+  for end in low..high {
+    invariant is_right_before(problem, Row { count, starts }, goal, end)
+    invariant every start in starts.kept() { start.at < end }
+    invariant row.starts.have_begun(begun, end)
 
-  // The positions that are left out couldn't have had a score, or can't lead to the goal.
-  prove every end: Int {
-    if leads_to(problem, count, end, goal) and not (low <= end <= high) {
-      least(problem, count, end) is none
+    best = row.starts.best(end, edit begun)
+    proof best_is_least(problem, row, goal, end, best)
+    if best is some(start) and extended(problem, start, count, end) is some(next) {
+      starts.add(next)
     }
-  } by {
-    // Their windows are empty.
-    window_is_least(problem, row, goal, end, none)
   }
 
-  if high < low { return Row { count, first: 0, scores: [] } }
-
-  first = Int(low)
-  var scores = List<Score?>()
-  for i, best in row.best_indexes(sizes, first, Int(high) + 1 - first) {
-    invariant scores.size == i
-    invariant every k in 0..i { cost_of(scores[k]) == least(problem, count, first + k) }
-
-    proof window_is_least(problem, row, goal, first + i, best)
-    scores.push(
-      if best is some(index) {
-        extended(problem, row.scores[index], count, first + i)
-      } else {
-        none
-      }
-    )
-  }
-
-  Row { count, first, scores }
+  Row { count, starts }
 }
 
-// Adds to a score the range that makes it `count` ranges, and ends at `end`.
-fn extended(problem: Problem, before: Score?, count: Size, end: Size) -> Score? {
-  Score { cost, drift } = try before
+// The first position that's in reach of both this row and the goal, and the one after the last.
+fn next_span(problem: Problem, row: Row, goal: Goal) -> (Size, Size) {
+  proved require row.count < goal.count and is_right(problem, row, goal)
+  proved require goal.end < problem.costs.size
+  claim never panics
+  claim result.0 <= result.1 <= goal.end + 1
+  claim every end in result.0..result.1 { leads_to(problem, row.count + 1, end, goal) }
+
+  // The positions that are left out can't be reached, or can't lead to the goal.
+  claim every end: Size {
+    if leads_to(problem, row.count + 1, end, goal) and not (result.0 <= end < result.1) {
+      least(problem, row.count + 1, end) is none
+    }
+  } by {
+    best_is_least(problem, row, goal, end, none)
+  }
+
+  (nearest, furthest) = row.starts.reach() else return (0, 0)
+  left = i128(goal.count - row.count - 1)
+  low = max(goal.end - left * problem.sizes.max, nearest)
+  high = min(goal.end - left * problem.sizes.min, furthest)
+  if high < low { (0, 0) } else { (Int(low), Int(high) + 1) }
+}
+
+// Adds to a start's totals the range that makes it `count` ranges, and ends at `end`.
+//
+// Drift adds up how far each cut is from where equal ranges would put it. Millions of ranges can
+// take it past the largest Int, so it stops there. That can only lose a tie-break, and an i128
+// would make the search slower.
+fn extended(problem: Problem, start: Start, count: Size, end: Size) -> Start? {
   here = end.saturating_mul(problem.count)
   center = count.saturating_mul(problem.costs.size - 1)
-  Score {
-    cost: add_cost(cost, try problem.costs[end]),
-    drift: drift.saturating_add((here - center).abs()),
+  Start {
+    at: end,
+    cost: add_cost(start.cost, try problem.costs[end]),
+    squares: start.squares + i128(end - start.at) * (end - start.at),
+    drift: start.drift.saturating_add((here - center).abs()),
   }
 }
 
 // The one sum that isn't proved to fit, so the claims that rule out panics let this function off.
 // A total is at most the number of symbols in all the keys, and no memory holds 2^63 of those.
 pub fn add_cost(total: Int, cost: Size) -> Int { total + cost }
-
-// For each of several neighboring ends, the index of the best score that's an allowed size before
-// it.
-fn Row.best_indexes(self, sizes: Sizes, first_end: Size, ends: Size) -> List<Size?> {
-  claim never panics
-  claim result.size == ends
-  claim every i in 0..ends { is_best_before(self, sizes, first_end + i, result[i]) }
-
-  window.least_indexes(@scores, first_end - sizes.max - @first, sizes.max - sizes.min + 1, ends)
-}
 
 // Whether these bounds make the right number of ranges, of allowed sizes, that end where they may.
 pub spec fn is_solution(problem: Problem, bounds: [Size]) -> Bool {
@@ -177,14 +173,17 @@ pub spec fn is_solution(problem: Problem, bounds: [Size]) -> Bool {
     }
 }
 
-pub spec fn total_cost(problem: Problem, bounds: [Size]) -> Int {
-  cost_up_to(problem, bounds, bounds.size - 1)
+// The total cost, and then the sum of the squared sizes.
+pub spec fn rank(problem: Problem, bounds: [Size]) -> (Int, Int) {
+  rank_up_to(problem, bounds, bounds.size - 1)
 }
 
-// The cost of the first `count` ranges.
-pub spec fn cost_up_to(problem: Problem, bounds: [Size], count: Int) -> Int {
-  if count <= 0 or count >= bounds.size { return 0 }
-  cost_up_to(problem, bounds, count - 1) + (cost_at(problem, bounds[count]) else 0)
+// The same, for the first `count` ranges.
+pub spec fn rank_up_to(problem: Problem, bounds: [Size], count: Int) -> (Int, Int) {
+  if count <= 0 or count >= bounds.size { return (0, 0) }
+  (cost, squares) = rank_up_to(problem, bounds, count - 1)
+  end = bounds[count]
+  (cost + (cost_at(problem, end) else 0), squares + square(end - bounds[count - 1]))
 }
 
 pub spec fn cost_at(problem: Problem, end: Int) -> Size? {

@@ -18,31 +18,36 @@ test "there is no answer if the only cut of the right size is forbidden" {
 }
 
 test "a score that has drifted too far for an Int still counts its cost" {
-  problem = problem_of(List.filled(13, some(1)), 3, 1, 12)
-  before = Score { cost: 7, drift: Int.max_value() - 1 }
-  expect extended(problem, before, 2, 11) == Score { cost: 8, drift: Int.max_value() }
+  costs: List<Size?> = List.filled(13, some(1))
+  before = Start { at: 1, cost: 7, squares: 1, drift: Int.max_value() - 1 }
+  expect extended(problem_of(costs, 3, 1, 12), before, 2, 11)
+    == Start { at: 11, cost: 8, squares: 101, drift: Int.max_value() }
 }
 
 test "costs add up as far as an Int goes" {
   expect add_cost(Int.max_value() - (1 << 56), 1 << 56) == Int.max_value()
 }
 
-// The cost and drift of one range, if it's allowed and is the `number`th.
-fn step(problem: Problem, number: Int, start: Int, end: Int) -> (Int, Int)? {
+// The cost, the squared sizes and the drift.
+type Score = (Int, Int, Int)
+
+// The score of one range, if it's allowed and is the `number`th.
+fn step(problem: Problem, number: Int, start: Int, end: Int) -> Score? {
   if not (problem.sizes.min <= end - start <= problem.sizes.max) { return none }
-  (try problem.costs[end], (end * problem.count - number * (problem.costs.size - 1)).abs())
+  drift = (end * problem.count - number * (problem.costs.size - 1)).abs()
+  (try problem.costs[end], (end - start).pow(2), drift)
 }
 
 // Fills in the whole table, and tries every start for every end.
-fn plain_best(problem: Problem) -> (Int, Int)? {
-  var row = List.filled_by(problem.costs.size, at => if at == 0 { some((0, 0)) } else { none })
+fn plain_best(problem: Problem) -> Score? {
+  var row = List.filled_by(problem.costs.size, at => if at == 0 { some((0, 0, 0)) } else { none })
   for number in 1..=problem.count {
-    var next: List<(Int, Int)?> = []
+    var next: List<Score?> = []
     for end in 0..row.size {
-      var options = List<(Int, Int)>()
+      var options = List<Score>()
       for start in 0..end {
         if row[start] is some(before) and step(problem, number, start, end) is some(added) {
-          options.push((before.0 + added.0, before.1 + added.1))
+          options.push((before.0 + added.0, before.1 + added.1, before.2 + added.2))
         }
       }
 
@@ -55,17 +60,18 @@ fn plain_best(problem: Problem) -> (Int, Int)? {
   row[row.size - 1]
 }
 
-fn score_of(problem: Problem, bounds: [Size]) -> (Int, Int) {
+fn score_of(problem: Problem, bounds: [Size]) -> Score {
   expect bounds.size == problem.count + 1
   expect bounds[0] == 0 and bounds[problem.count] == problem.costs.size - 1
-  var cost = 0, drift = 0
+  var cost = 0, squares = 0, drift = 0
   for i in 1..bounds.size {
     added = step(problem, i, bounds[i - 1], bounds[i]) else panic("this range isn't allowed")
     cost += added.0
-    drift += added.1
+    squares += added.1
+    drift += added.2
   }
 
-  (cost, drift)
+  (cost, squares, drift)
 }
 
 test "it scores as well as the whole table does" {

@@ -1,47 +1,57 @@
-// Why the search finds the cheapest cuts. `least` defines the whole table, each row that the search
-// works out agrees with it, and no solution costs less than it says.
+// Why the search finds the best cuts. `least` defines the whole table, each row that the search
+// works out agrees with it, and no solution ranks before what it says.
 
 part of cuts
 
-// The least that `count` ranges from position 0 to `end` can cost, or none if there are none.
-spec fn least(problem: Problem, count: Int, end: Int) -> Int? {
+// The least rank of `count` ranges from position 0 to `end`, or none if there are none.
+spec fn least(problem: Problem, count: Int, end: Int) -> (Int, Int)? {
   decreases (max(count, 0), 0)
 
   if count <= 0 {
-    return if end == 0 { 0 } else { none }
+    return if end == 0 { (0, 0) } else { none }
   }
 
   cost = try cost_at(problem, end)
-  cost + try least_between(problem, count - 1, end - problem.sizes.max, end - problem.sizes.min)
+  before = try least_from(problem, count - 1, end - problem.sizes.min, end)
+  (before.0 + cost, before.1)
 }
 
-// The same, for ranges that may finish anywhere from `low` to `high`.
-spec fn least_between(problem: Problem, count: Int, low: Int, high: Int) -> Int? {
-  decreases (max(count, 0), max(high - low + 1, 0))
+// The least rank of `count` ranges and one more, which starts at `high` or before, finishes at
+// `end`, and isn't yet paid for.
+spec fn least_from(problem: Problem, count: Int, high: Int, end: Int) -> (Int, Int)? {
+  decreases (max(count, 0), max(high - (end - problem.sizes.max) + 1, 0))
 
-  if high < low { return none }
-  rest = least_between(problem, count, low, high - 1)
-  here = least(problem, count, high) else return rest
-  min(here, rest else here)
+  if high < end - problem.sizes.max { return none }
+  rest = least_from(problem, count, high - 1, end)
+  before = least(problem, count, high) else return rest
+  here = with_range(before, end - high)
+  if rest is some(lowest) and lowest < here { lowest } else { here }
 }
 
-proof fn none_between_is_less(problem: Problem, count: Int, low: Int, high: Int, end: Int) {
-  require low <= end <= high
-  decreases high - end
-  claim if least(problem, count, end) is some(cost) {
-    least_between(problem, count, low, high) is some(lowest) and lowest <= cost
+spec fn with_range(before: (Int, Int), size: Int) -> (Int, Int) {
+  (before.0, before.1 + square(size))
+}
+
+proof fn no_start_is_better(problem: Problem, count: Int, high: Int, end: Int, start: Int) {
+  require end - problem.sizes.max <= start <= high
+  decreases high - start
+  claim if least(problem, count, start) is some(before) {
+    least_from(problem, count, high, end) is some(lowest)
+      and lowest <= with_range(before, end - start)
   }
 
-  if end < high { none_between_is_less(problem, count, low, high - 1, end) }
+  if start < high { no_start_is_better(problem, count, high - 1, end, start) }
 }
 
-proof fn least_between_is_met(problem: Problem, count: Int, low: Int, high: Int) {
-  decreases max(high - low + 1, 0)
-  claim if least_between(problem, count, low, high) is some(lowest) {
-    any end in low..high + 1 { least(problem, count, end) == some(lowest) }
+proof fn least_from_is_met(problem: Problem, count: Int, high: Int, end: Int) {
+  decreases max(high - (end - problem.sizes.max) + 1, 0)
+  claim if least_from(problem, count, high, end) is some(lowest) {
+    any start in end - problem.sizes.max..high + 1 {
+      least(problem, count, start) is some(before) and with_range(before, end - start) == lowest
+    }
   }
 
-  if low <= high { least_between_is_met(problem, count, low, high - 1) }
+  if end - problem.sizes.max <= high { least_from_is_met(problem, count, high - 1, end) }
 }
 
 // Whether the goal is neither too near nor too far for the ranges that are left after `count`.
@@ -51,75 +61,76 @@ spec fn leads_to(problem: Problem, count: Int, end: Int, goal: Goal) -> Bool {
     <= (goal.count - count) * problem.sizes.max
 }
 
-spec fn cost_of(score: Score?) -> Int? { (try score).cost }
-
-spec fn Row.cost(self, end: Int) -> Int? {
-  if 0 <= end - @first < @scores.size { cost_of(@scores[end - @first]) } else { none }
-}
-
-// Whether a row agrees with the table at each position that could lead to the goal.
+// Whether a row's starts are from the table, and are as good as any that could lead to the goal.
 spec fn is_right(problem: Problem, row: Row, goal: Goal) -> Bool {
-  left = goal.count - row.count
-  every end in goal.end - left * problem.sizes.max..goal.end - left * problem.sizes.min + 1 {
-    row.cost(end) == least(problem, row.count, end)
-  }
+  is_right_before(problem, row, goal, problem.costs.size)
 }
 
-spec fn is_best_before(row: Row, sizes: Sizes, end: Int, best: Size?) -> Bool {
-  window.is_least(row.scores, end - sizes.max - row.first, end - sizes.min + 1 - row.first, best)
+// The same, for a row that has only been worked out at the positions before `limit`.
+spec fn is_right_before(problem: Problem, row: Row, goal: Goal, limit: Int) -> Bool {
+  row.starts.sizes == problem.sizes
+    and (every start in row.starts.kept() { is_in_table(problem, row.count, start) })
+    and every at in 0..limit {
+      if leads_to(problem, row.count, at, goal) and least(problem, row.count, at) is some(before) {
+        every end: Size {
+          if problem.sizes.min <= end - at <= problem.sizes.max {
+            row.starts.can_match(end, with_range(before, end - at))
+          }
+        }
+      }
+    }
 }
 
-// Whether a range from `start` to `end` is the last of some cheapest `count` ranges that end there.
+spec fn is_in_table(problem: Problem, count: Int, start: Start) -> Bool {
+  start.is_possible()
+    and least(problem, count, start.at) is some((cost, squares))
+    and start.cost == cost
+    and start.squares == squares
+}
+
+// Whether a range from `start` to `end` is the last of some best `count` ranges that end there.
 spec fn is_best_step(problem: Problem, count: Int, start: Int, end: Int) -> Bool {
   problem.sizes.min <= end - start <= problem.sizes.max
     and least(problem, count - 1, start) is some(before)
     and cost_at(problem, end) is some(cost)
-    and least(problem, count, end) == some(before + cost)
+    and least(problem, count, end) == some((before.0 + cost, before.1 + square(end - start)))
 }
 
-// The best score in a right row's window is the one that the table builds on.
-proof fn window_is_least(problem: Problem, row: Row, goal: Goal, end: Int, best: Size?) {
+// The best start in a right row is the one that the table builds on.
+proof fn best_is_least(problem: Problem, row: Row, goal: Goal, end: Size, best: Start?) {
   require is_right(problem, row, goal), leads_to(problem, row.count + 1, end, goal)
-  require is_best_before(row, problem.sizes, end, best)
-  claim if best is some(index) {
-    row.cost(row.first + index) == least(problem, row.count, row.first + index)
-      and (cost_at(problem, end) is none
-        or is_best_step(problem, row.count + 1, row.first + index, end))
+  require row.starts.is_best(end, best)
+  claim if best is some(start) {
+    is_in_table(problem, row.count, start)
+      and 0 <= start.rank(end).1 <= square(end)
+      and (cost_at(problem, end) is none or is_best_step(problem, row.count + 1, start.at, end))
   }
 
   claim if best is none or cost_at(problem, end) is none {
     least(problem, row.count + 1, end) is none
   }
 
-  (low, high) = (end - problem.sizes.max, end - problem.sizes.min)
-  least_between_is_met(problem, row.count, low, high)
-  if best is some(index) {
-    none_between_is_less(problem, row.count, low, high, row.first + index)
-  }
+  high = end - problem.sizes.min
+  least_from_is_met(problem, row.count, high, end)
+  if best is some(start) { no_start_is_better(problem, row.count, high, end, start.at) }
 }
 
-proof fn none_is_cheaper(problem: Problem, bounds: [Size], count: Int) {
+proof fn none_is_better(problem: Problem, bounds: [Size], count: Int) {
   require is_solution(problem, bounds), 0 <= count < bounds.size
-  claim least(problem, count, bounds[count]) is some(cost)
-    and cost <= cost_up_to(problem, bounds, count)
+  claim least(problem, count, bounds[count]) is some(lowest)
+    and lowest <= rank_up_to(problem, bounds, count)
 
   if count > 0 {
     end = bounds[count]
-    none_is_cheaper(problem, bounds, count - 1)
-    none_between_is_less(
-      problem,
-      count - 1,
-      end - problem.sizes.max,
-      end - problem.sizes.min,
-      bounds[count - 1],
-    )
+    none_is_better(problem, bounds, count - 1)
+    no_start_is_better(problem, count - 1, end - problem.sizes.min, end, bounds[count - 1])
   }
 }
 
 proof fn best_steps_add_up(problem: Problem, bounds: [Size], count: Int) {
   require 0 <= count < bounds.size, bounds[0] == 0
   require every i in 1..bounds.size { is_best_step(problem, i, bounds[i - 1], bounds[i]) }
-  claim least(problem, count, bounds[count]) == some(cost_up_to(problem, bounds, count))
+  claim least(problem, count, bounds[count]) == some(rank_up_to(problem, bounds, count))
 
   if count > 0 { best_steps_add_up(problem, bounds, count - 1) }
 }

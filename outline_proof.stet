@@ -13,7 +13,7 @@ spec fn agrees_up_to<S: Ordered + Copy + Owned>(
   is_solution = cuts.is_solution(problem, bounds)
   is_solution
       == (is_allowed(keys, bounds, problem.count, tolerance) and stay_within(bounds, largest))
-    and (not is_solution or cuts.total_cost(problem, bounds) == total_length(keys, bounds))
+    and (not is_solution or cuts.rank(problem, bounds) == rank(keys, bounds))
 }
 
 proof fn same_problem_up_to<S: Ordered + Copy + Owned>(

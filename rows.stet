@@ -78,7 +78,7 @@ fn tab_count(total: Size, different: Size, layout: Layout) -> Count {
   most
 }
 
-// The cheapest cuts that are within the tolerance, and give no tab more than `largest` items.
+// The best cuts that are within the tolerance, and give no tab more than `largest` items.
 fn bounds_up_to<S: Ordered + Copy + Owned>(
   keys: [List<S>],
   costs: [Size?],
@@ -95,7 +95,7 @@ fn bounds_up_to<S: Ordered + Copy + Owned>(
 
   claim every other: List<Size> {
     if is_allowed(keys, other, count, tolerance) and stay_within(other, largest) {
-      result is some(bounds) and total_length(keys, bounds) <= total_length(keys, other)
+      result is some(bounds) and rank(keys, bounds) <= rank(keys, other)
     }
   }
 

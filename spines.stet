@@ -251,7 +251,7 @@ fn labeled_ranges<S: Ordered + Copy + Owned>(
     labels.is_shortest(keys, range.start, range.end, range.label)
   }
 
-  claim result[1..].sum(range => range.label.first.size) == total_length(keys[start..end], bounds)
+  claim rank_of_ranges(result) == rank(keys[start..end], bounds)
 
   count = bounds.size - 1
   prove every i in 0..count { bounds[i] < bounds[i + 1] <= end - start }
@@ -268,6 +268,7 @@ fn labeled_ranges<S: Ordered + Copy + Owned>(
   }
 
   proof labels_add_up(keys[start..end], bounds, ranges, count)
+  proof squares_add_up(bounds, ranges, count)
   ranges
 }
 
@@ -282,7 +283,7 @@ fn choose_bounds<S: Ordered + Copy + Owned>(
   claim if succeeds { is_allowed(keys, result, count, tolerance) }
   claim every other: List<Size> {
     if is_allowed(keys, other, count, tolerance) {
-      succeeds and total_length(keys, result) <= total_length(keys, other)
+      succeeds and rank(keys, result) <= rank(keys, other)
     }
   }
 

@@ -167,7 +167,7 @@ spec fn agrees<S: Ordered + Copy + Owned>(
 ) -> Bool {
   is_solution = cuts.is_solution(problem, bounds)
   is_solution == is_allowed(keys, bounds, problem.count, tolerance)
-    and (not is_solution or cuts.total_cost(problem, bounds) == total_length(keys, bounds))
+    and (not is_solution or cuts.rank(problem, bounds) == rank(keys, bounds))
 }
 
 proof fn same_problem<S: Ordered + Copy + Owned>(
@@ -194,8 +194,10 @@ proof fn same_costs<S: Ordered + Copy + Owned>(
   done: Int,
 ) {
   require are_costs(keys, problem.costs), cuts.is_solution(problem, bounds), 0 <= done < bounds.size
-  claim cuts.cost_up_to(problem, bounds, done)
+  claim cuts.rank_up_to(problem, bounds, done).0
     == range_list(1, done + 1).sum(i => prefix_length(keys, bounds[i]))
+  claim cuts.rank_up_to(problem, bounds, done).1
+    == range_list(1, done + 1).sum(i => sizes.square(bounds[i] - bounds[i - 1]))
 
   if done > 0 { same_costs(keys, problem, bounds, done - 1) }
 }
@@ -219,4 +221,13 @@ proof fn labels_add_up<S: Ordered + Copy + Owned>(
     == range_list(1, done).sum(i => prefix_length(keys, bounds[i]))
 
   if done > 1 { labels_add_up(keys, bounds, ranges, done - 1) }
+}
+
+proof fn squares_add_up<S: Owned>(bounds: [Size], ranges: [Range<S>], done: Int) {
+  require bounds.size == ranges.size + 1, 0 <= done <= ranges.size
+  require every i, range in ranges { range.end - range.start == bounds[i + 1] - bounds[i] }
+  claim ranges[..done].sum(range => sizes.square(range.end - range.start))
+    == range_list(1, done + 1).sum(i => sizes.square(bounds[i] - bounds[i - 1]))
+
+  if done > 0 { squares_add_up(bounds, ranges, done - 1) }
 }

@@ -1,0 +1,212 @@
+// Keeps the positions at which a range could start, and finds the best one for each end.
+//
+// A longer range adds more to the squared sizes with each item. So once a later start has become
+// better than an earlier one, it stays better, and the starts take turns at being the best.
+
+import ./sizes { Sizes, square }
+
+// A position, and the totals of the ranges that lead up to it. The least cost is best, and then the
+// least sum of squared sizes. Drift only breaks the ties that are left.
+pub data Start { at: Size, cost: Int, squares: i128 = 0, drift: Int = 0 }
+
+// A start is the best for the ends from `from` until the next turn.
+type Turn { from: Int, start: Start }
+
+pub type Starts { pub readonly sizes: Sizes, turns: List<Turn> = [] }
+  claim are_turns(@turns, @sizes)
+
+pub fn Starts.new(sizes: Sizes, capacity: Size) -> Starts {
+  claim result.sizes == sizes and result.kept().is_empty()
+
+  var turns = List<Turn>()
+  turns.reserve(capacity)
+  Starts { sizes, turns }
+}
+
+// Adds a start that's after the others, and forgets those that it leaves no turn.
+pub inline fn Starts.add(edit self, new: Start) {
+  proved require new.is_possible() and every start in @kept() { start.at < new.at }
+  claim never panics
+  claim terminates
+  claim @sizes == old @sizes and @kept().has(new)
+  claim every start in @kept() { start == new or (old self).kept().has(start) }
+  claim every start in (old self).kept() {
+    every end: Size {
+      if start.reaches(@sizes, end) { @can_match(end, start.rank(end)) }
+    }
+  }
+
+  claim every begun: Size {
+    if (old self).have_begun(begun, new.at) { @have_begun(begun, new.at) }
+  }
+
+  var from = new.at + @sizes.min
+  while @turns.last() is some(last) {
+    invariant are_turns(@turns, @sizes) and (old @turns).starts_with(@turns)
+    invariant from == new.at + @sizes.min
+    invariant every k in @turns.size..old @turns.size { (old @turns)[k].from > new.at }
+    invariant every k in @turns.size..old @turns.size {
+      every end: Size {
+        start = (old @turns)[k].start
+        if start.reaches(@sizes, end) {
+          new.matches(@sizes, end, start.rank(end))
+            or (@turns.last() is some(turn) and turn.start.matches(@sizes, end, start.rank(end)))
+        }
+      }
+    }
+
+    decreases @turns.size
+
+    end = takeover(last.start, new, @sizes)
+    if end > last.from {
+      from = end
+      break
+    }
+
+    _ = @turns.pop()
+  }
+
+  @turns.push(Turn { from, start: new })
+}
+
+// The best start for a range that finishes at `end`, or none if none is an allowed size before it.
+// `begun` counts the turns that have begun. Start it at 0, and keep it for later ends.
+pub inline fn Starts.best(self, end: Size, edit begun: Size) -> Start? {
+  proved require @have_begun(begun, end)
+  claim never panics
+  claim terminates
+  claim @have_begun(begun, end) and @is_best(end, result)
+
+  while begun < @turns.size and @turns[begun].from <= end {
+    invariant @have_begun(begun, end)
+
+    begun += 1
+  }
+
+  prove every k, turn in @turns {
+    if turn.start.reaches(@sizes, end) {
+      begun > 0 and @turns[begun - 1].start.matches(@sizes, end, turn.start.rank(end))
+    }
+  } by {
+    turn_is_best(@turns, @sizes, end, begun, k)
+  }
+
+  if begun == 0 { return none }
+  start = @turns[begun - 1].start
+  if end - start.at <= @sizes.max { start } else { none }
+}
+
+// The first and last ends that any start reaches, or none if there are no starts.
+pub fn Starts.reach(self) -> (Int, Int)? {
+  claim never panics
+  claim every start in @kept() {
+    result is some((first, last))
+      and first <= start.at + @sizes.min
+      and start.at + @sizes.max <= last
+  }
+
+  ((try @turns.first()).start.at + @sizes.min, (try @turns.last()).start.at + @sizes.max)
+}
+
+// The first end in the later start's reach at which it's better, or the earlier one is too far.
+inline fn takeover(earlier: Start, later: Start, sizes: Sizes) -> Int {
+  proved require earlier.at < later.at and earlier.is_possible() and later.is_possible()
+  claim never panics
+  claim takes_over(earlier, later, sizes, result)
+
+  (soonest, latest) = (later.at + sizes.min, earlier.at + sizes.max + 1)
+  if later.cost < earlier.cost or latest <= soonest { return soonest }
+  if later.cost > earlier.cost { return latest }
+
+  // Starting later takes `apart * (2 * end - earlier.at - later.at)` off the range's squared size,
+  // which has to be more than the later start is behind. Skipping the division saves a fifth of a
+  // search's time.
+  apart = later.at - earlier.at
+  behind = later.squares - earlier.squares - Int(later.drift < earlier.drift)
+  per_item = if apart == 1 { behind } else { behind.floor_div(apart) }
+  crossing = ((per_item + earlier.at + later.at) >> 1) + 1
+  prove every end: Size {
+    (square(end - earlier.at) - square(end - later.at) > behind) == (end >= crossing)
+  } by {
+    squares_cross(end - earlier.at, end - later.at, behind, per_item)
+  }
+
+  Int(crossing.clamp(soonest, latest))
+}
+
+proof fn squares_cross(longer: Int, shorter: Int, behind: Int, per_item: Int) {
+  require shorter < longer, per_item == behind.floor_div(longer - shorter)
+  claim (square(longer) - square(shorter) > behind) == (longer + shorter > per_item)
+
+  prove square(longer) - square(shorter) == (longer - shorter) * (longer + shorter)
+}
+
+// No ranges have more squares in all than a single one would.
+pub spec fn Start.is_possible(self) -> Bool { 0 <= @squares <= square(@at) }
+
+pub spec fn Start.reaches(self, sizes: Sizes, end: Int) -> Bool {
+  sizes.min <= end - @at <= sizes.max
+}
+
+// The cost and the squared sizes, with a range from here to `end` that isn't yet paid for.
+pub spec fn Start.rank(self, end: Int) -> (Int, Int) { (@cost, @squares + square(end - @at)) }
+
+pub spec fn Start.matches(self, sizes: Sizes, end: Int, rank: (Int, Int)) -> Bool {
+  @reaches(sizes, end) and @rank(end) <= rank
+}
+
+pub spec fn Starts.kept(self) -> [Start] { @turns.map(turn => turn.start) }
+
+pub spec fn Starts.can_match(self, end: Int, rank: (Int, Int)) -> Bool {
+  any start in @kept() { start.matches(@sizes, end, rank) }
+}
+
+pub spec fn Starts.is_best(self, end: Int, found: Start?) -> Bool {
+  (if found is some(best) { @kept().has(best) and best.reaches(@sizes, end) })
+    and every start in @kept() {
+      if start.reaches(@sizes, end) { found is some(best) and best.rank(end) <= start.rank(end) }
+    }
+}
+
+pub spec fn Starts.have_begun(self, count: Int, end: Int) -> Bool {
+  count == 0 or (0 < count <= @turns.size and @turns[count - 1].from <= end)
+}
+
+spec fn takes_over(earlier: Start, later: Start, sizes: Sizes, from: Int) -> Bool {
+  from >= later.at + sizes.min and every end: Size {
+    if end < from {
+      not later.reaches(sizes, end) or earlier.matches(sizes, end, later.rank(end))
+    } else {
+      not earlier.reaches(sizes, end) or later.matches(sizes, end, earlier.rank(end))
+    }
+  }
+}
+
+spec fn are_turns(turns: [Turn], sizes: Sizes) -> Bool {
+  (turns.is_empty() or turns[0].from == turns[0].start.at + sizes.min)
+    and (every turn in turns { turn.start.is_possible() })
+    and (every k in 1..turns.size {
+      takes_over(turns[k - 1].start, turns[k].start, sizes, turns[k].from)
+    })
+    and every k, turn in turns {
+      every j in 0..k {
+        turns[j].start.at < turn.start.at and turns[j].from < turn.from
+      }
+    }
+}
+
+// Each start is matched by its neighbor on the way to the one whose turn it is.
+proof fn turn_is_best(turns: [Turn], sizes: Sizes, end: Size, begun: Int, k: Int) {
+  require are_turns(turns, sizes), 0 <= k < turns.size, 0 <= begun <= turns.size
+  require begun == 0 or turns[begun - 1].from <= end
+  require begun == turns.size or end < turns[begun].from
+  require turns[k].start.reaches(sizes, end)
+  decreases (k - (begun - 1)).abs()
+  claim begun > 0 and turns[begun - 1].start.matches(sizes, end, turns[k].start.rank(end))
+
+  if k != begun - 1 {
+    nearer = if k < begun { k + 1 } else { k - 1 }
+    prove turns[nearer].start.matches(sizes, end, turns[k].start.rank(end))
+    turn_is_best(turns, sizes, end, begun, nearer)
+  }
+}
