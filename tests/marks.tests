@@ -46,7 +46,7 @@ test "a mark stays if the label would run backward without it" {
 }
 
 test "a half that's one mark stays, and so does other punctuation" {
-  expect written(["'t Hooft", "Ames", "Bell", "Cole"], 2) == ["' to A", "B to C"]
+  expect written(["#1", "'t Hooft", "Bell", "Cole"], 2) == ["# to '", "B to C"]
   expect written(["Basic", "C#", "Cobol", "Dart"], 2) == ["B to C#", "Co to D"]
 }
 
@@ -60,11 +60,38 @@ test "tabs, pages and subdivided parts drop their marks too" {
   expect texts(division) == ["A to Barr", "Barre to C"]
 }
 
-test "a first half keeps the mark that tells it from the range before" {
-  expect written(["Cole", "De", "De Luca", "Evans"], 2) == ["C to De", "De  to E"]
-  expect written(["Ames", "Van Buren", "Van, Al", "Young"], 2) == ["A to Van", "Van, to Y"]
+test "a first half that ends on a mark is written on" {
+  expect written(["Cole", "De", "De Luca", "Evans"], 2) == ["C to De", "De L to E"]
+  expect written(["Ames", "O Connor", "O'Neil", "Young"], 2) == ["A to O", "O'N to Y"]
+  expect written(["Ames", "Van Buren", "Van, Al", "Young"], 2) == ["A to Van", "Van, A to Y"]
+  expect written(["'t Hooft", "Ames", "Bell", "Cole"], 2) == ["'t to A", "B to C"]
   expect written(["Berg", "Berg Jr", "Berg, Al", "Berg-Olsen"], 4)
-    == ["B to Berg", "Berg ", "Berg,", "Berg-"]
+    == ["B to Berg", "Berg J", "Berg, A", "Berg-O"]
+}
+
+test "a first half ends on a mark if its key does" {
+  expect written(["Ames", "Co", "Co.", "Dunn"], 2) == ["A to Co", "Co. to D"]
+  expect written(["Cole", "De", "De ", "Evans"], 2) == ["C to De", "De  to E"]
+}
+
+test "a last half is written on until it doesn't come before the first" {
+  names: List<Text> = ["Cole", "De", "De Luca", "De Mille", "Dean", "Evans"]
+  expected: List<Text> = ["C to De", "De L to De M", "Dea to E"]
+  expect written(names, 3) == expected
+
+  outline = spines.nest_text(names, name => name, page_size: 2, width: 3, tolerance: 0)
+  expect outline.top().tabs.map(tab => tab.label.text()) == expected
+  expect outline.pages.map(page => page.label.text()) == expected
+  expect written(["Ames", "Berg Jr", "Berg, Al", "Bergman"], 4)
+    == ["A", "B to Berg", "Berg, A", "Bergm"]
+}
+
+test "writing on changes neither the halves, the lookups nor text with a separator" {
+  division = divided(["Cole", "De", "De Luca", "Evans"], 2)
+  label = division.ranges[1].label
+  expect label.first == "De ".char_list() and label.text_with("") == "De  to E"
+  expect division.find("De Brun".char_list()) == 1
+  expect Label { first: label.first, last: label.last }.text() == "De  to E"
 }
 
 // Short names that are mostly marks, so that many differ only by one.
