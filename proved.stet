@@ -116,7 +116,8 @@ pub proof fn unmarked_label_is_whole(label: Label<Char>, between: Str) {
 }
 
 // Whether these are fit to write for the keys from `start` up to `end`. The first half comes after
-// the earlier keys and no others, so it leads a reader to this range's keys and past none.
+// the earlier keys and no others, so it leads a reader to this range's keys and past none. A reader
+// may overlook a mark at its end, so it has one only where its key has nothing more to show.
 spec fn suits_reader(keys: [List<Char>], start: Int, end: Int, written: Label<Char>) -> Bool {
   0 <= start < end <= keys.size
     and keys[start].starts_with(written.first)
@@ -124,6 +125,7 @@ spec fn suits_reader(keys: [List<Char>], start: Int, end: Int, written: Label<Ch
     and written.first.is_empty() == keys[start].is_empty()
     and written.last.is_empty() == keys[end - 1].is_empty()
     and written.first <= written.last
+    and (not ends_on_mark(written.first) or written.first == keys[start])
     and every at, key in keys { start == 0 or (key < written.first) == (at < start) }
 }
 

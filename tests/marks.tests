@@ -115,12 +115,27 @@ fn reader_picks(labels: [Label<Char>], name: Str) -> Int {
   labels.find_last_where(label => halves_seen(label).0 <= name) else 0
 }
 
+fn ends_on_mark(half: Str) -> Bool { [" ", ",", ".", "-", "'"].any(mark => half.ends_with(mark)) }
+
+// Adds and drops one character at a time, as the rule is worded. The names are ASCII.
+fn model_halves(label: Label<Char>, first_name: Str, last_name: Str) -> (Text, Text) {
+  var first = first_name[..label.first.size], last = last_name[..label.last.size]
+  while ends_on_mark(first) and first != first_name { first = first_name[..first.size + 1] }
+  while last < first { last = last_name[..last.size + 1] }
+  while ends_on_mark(last) and last.size > 1 and last[..last.size - 1] >= first {
+    last = last[..last.size - 1]
+  }
+
+  (first, last)
+}
+
 fn check_halves(label: Label<Char>, names: [Text]) {
   (first, last) = halves_seen(label)
   (first_name, last_name) = (names[0], names[names.size - 1])
   expect first_name.starts_with(first) and first.is_empty() == first_name.is_empty()
   expect last_name.starts_with(last) and last.is_empty() == last_name.is_empty()
   expect first <= last
+  expect (first, last) == model_halves(label, first_name, last_name)
 }
 
 test "the written labels lead a reader to each name's range" (seed: u32) {
@@ -132,6 +147,20 @@ test "the written labels lead a reader to each name's range" (seed: u32) {
   for index, range in division.ranges {
     check_halves(range.label, names[range.start..range.end])
     expect names[range.start..range.end].all(name => reader_picks(labels, name) == index)
+  }
+}
+
+test "a reader who can't see a final space is still led to each name's range" (seed: u32) {
+  // README.md warns of a name that itself ends in a space.
+  var rng = random.new(seed)
+  names = random_names(edit rng).map(name => copy name.trim_end()).sorted()
+  count = 1 + rng.below(Set.of(names).size)
+  ranges = spines.divide_text(names, name => name, count, 10_000).ranges
+  seen = ranges.map(range => copy halves_seen(range.label).0.trim_end())
+  for index, range in ranges {
+    for name in names[range.start..range.end] {
+      expect seen.find_last_where(half => half <= name) == index
+    }
   }
 }
 
