@@ -47,7 +47,8 @@ use the same key, and labels are prefixes of that key.
 | `label.text_with(separator, between)` | Writes every symbol, of any type, with `separator` between them: "." writes "1.11 to 2". Use one that no symbol contains, or "" for single digits or graphemes. |
 
 A symbol can be of any ordered type that holds no float. A NaN has no place in the order, so with
-floats a call doesn't compile. Convert them to an Int or a Decimal.
+floats a call doesn't compile. Convert them to an Int or a Decimal. If your own function is generic in
+its symbols, declare them as `<S: spines.Symbol>`.
 
 `tolerance` is how far a range's size may be from the average, as a percentage of the average. It is
 20 unless you give one. The whole numbers on either side of the average are always allowed, and a

@@ -5,24 +5,43 @@ part labels_proof
 // Names a range by a prefix of its first key and a prefix of its last, as in "Ca to Del".
 pub data Label<S: Owned> { first: List<S>, last: List<S> }
 
-// A symbol that needs no separator. Any other could run into the next, as in [1, 11] and [11, 1].
-trait Character {
-  else "For symbols that aren't Chars, call `text_with` and give it a separator."
-
+// What keys are made of. Every ordered type is one unless it holds a float, since a NaN has no
+// place in the order. That's what `Key` is for: floats are the only types that are Ordered and not
+// Key.
+pub trait Symbol: Ordered + Key + Copy + Owned reads {
   // Whether it would look like a typing mistake at the end of a label.
-  is_mark(self) -> Bool
+  is_mark(self) -> Bool uses nothing
 }
 
-Char is Character {
+Char is Symbol {
   fn is_mark(self) -> Bool { self is ' ' | ',' | '.' | '-' | '\'' }
 }
 
+// A type such as `Char where …` has the marks of the type beneath it.
+every wrapper of Symbol is Symbol {
+  fn is_mark(self) -> Bool {
+    for part in Self {
+      if self[part].is_mark() { return true }
+    }
+
+    false
+  }
+}
+
+every other type is Symbol {
+  fn is_mark(self) -> Bool { false }
+}
+
+// A symbol that needs no separator. Any other could run into the next, as in [1, 11] and [11, 1].
+trait Character {
+  else "For symbols that aren't Chars, call `text_with` and give it a separator."
+}
+
+Char is Character
+
 // Writes "Ca to Del", or just "Q" if the two halves are the same. The last half drops the spaces,
 // commas, periods, hyphens and apostrophes at its end, short of being empty or running backward.
-pub fn Label.text<S: Character + Shown + Ordered + Copy + Owned>(
-  self,
-  between: Str = " to ",
-) -> Text {
+pub fn Label.text<S: Character + Symbol + Shown>(self, between: Str = " to ") -> Text {
   claim never panics
   claim terminates
   claim result == as_written(self).text_with("", between)
@@ -32,7 +51,7 @@ pub fn Label.text<S: Character + Shown + Ordered + Copy + Owned>(
 
 // The halves that `text` writes. The first keeps its marks, since its last symbol is all that tells
 // it from the key before it. If "Van," became "Van", readers would look there for "Van Buren".
-pub fn as_written<S: Character + Ordered + Copy + Owned>(label: Label<S>) -> Label<S> {
+pub fn as_written<S: Symbol>(label: Label<S>) -> Label<S> {
   claim result.first == label.first and label.last.starts_with(result.last)
   claim result.last.is_empty() == label.last.is_empty()
   claim if label.first <= label.last { result.first <= result.last }
@@ -79,7 +98,7 @@ fn forward_length<S: Equal>(first: [S], key: [S]) -> Size {
 
 // Labels the keys from start up to end. Each half of the label is just long enough to tell it from
 // the neighboring key outside the range, or is one symbol long if there is no such key.
-pub fn label_of<S: Ordered + Copy + Owned>(keys: [List<S>], start: Size, end: Size) -> Label<S> {
+pub fn label_of<S: Symbol>(keys: [List<S>], start: Size, end: Size) -> Label<S> {
   require start < end <= keys.size
   claim keys[start].starts_with(result.first) and keys[end - 1].starts_with(result.last)
   claim if start > 0 and keys[start - 1] < keys[start] {
@@ -104,12 +123,7 @@ pub fn label_of<S: Ordered + Copy + Owned>(keys: [List<S>], start: Size, end: Si
 
 // Whether a label runs forward, and each half is as short as it can be. The last half has to tell
 // its key from the next one without coming before the first half.
-pub spec fn is_shortest<S: Ordered + Copy + Owned>(
-  keys: [List<S>],
-  start: Int,
-  end: Int,
-  label: Label<S>,
-) -> Bool {
+pub spec fn is_shortest<S: Symbol>(keys: [List<S>], start: Int, end: Int, label: Label<S>) -> Bool {
   0 <= start < end <= keys.size
     and label.first <= label.last
     and (label.first == keys[start] or tells_from(keys, start - 1, label.first))
@@ -121,10 +135,6 @@ pub spec fn is_shortest<S: Ordered + Copy + Owned>(
 }
 
 // Whether the key at `neighbor` lacks this prefix. Past the list's ends, any symbol will do.
-pub spec fn tells_from<S: Ordered + Copy + Owned>(
-  keys: [List<S>],
-  neighbor: Int,
-  prefix: [S],
-) -> Bool {
+pub spec fn tells_from<S: Symbol>(keys: [List<S>], neighbor: Int, prefix: [S]) -> Bool {
   if 0 <= neighbor < keys.size { not keys[neighbor].starts_with(prefix) } else { prefix.size >= 1 }
 }

@@ -76,6 +76,12 @@ test "only five characters are marks" {
   expect dropped == " ',-."
 }
 
+type Printable = Char where it >= ' '
+
+test "a narrower type of character has the same marks" {
+  expect Label<Printable> { first: ['A'], last: ['B', ','] }.text() == "A to B"
+}
+
 test "a last half stops dropping marks before it's empty or runs backward" {
   expect label_from("", "...").text() == " to ."
   expect label_from("St. A", "St., ").text() == "St. A to St.,"

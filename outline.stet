@@ -28,7 +28,7 @@ pub fn Page.size(self) -> Int {
 }
 
 // The pages are in order. Each row comes after the rows that it opens, so the top one is last.
-pub type Outline<S: Ordered + Key + Copy + Owned> {
+pub type Outline<S: Symbol> {
   pub readonly keys: List<List<S>>,
   pub readonly rows: List<Row<S>>,
   pub readonly pages: List<Page<S>>,
@@ -45,7 +45,7 @@ pub type Outline<S: Ordered + Key + Copy + Owned> {
 // Divides items that are sorted by `key` into a row of at most `width` tabs, and each tab into
 // another row, until it holds no more than `page_size` items or all its keys are equal. It calls
 // `key` once for each item.
-pub fn nest<Item, S: Ordered + Key + Copy + Owned>(
+pub fn nest<Item, S: Symbol>(
   items: [Item],
   key: fn(Item) -> List<S>,
   page_size: PageSize,
@@ -85,7 +85,7 @@ pub fn nest_text<Item>(
 }
 
 // The same as `nest`, for a list of the keys themselves.
-pub fn nest_keys<S: Ordered + Key + Copy + Owned>(
+pub fn nest_keys<S: Symbol>(
   take keys: List<List<S>>,
   page_size: PageSize,
   width: Width,
@@ -151,10 +151,7 @@ fn Draft.add_tab<S: Copy + Owned>(edit self, opens: Target) {
 
 // Goes depth first, so that it meets the pages in order. Keys that grow longer and longer can nest
 // thousands of rows deep, so the unfinished rows wait in a list and not on the call stack.
-fn outline_of<S: Ordered + Key + Copy + Owned>(
-  take keys: List<List<S>>,
-  layout: Layout,
-) -> Outline<S> {
+fn outline_of<S: Symbol>(take keys: List<List<S>>, layout: Layout) -> Outline<S> {
   proved require keys.is_sorted() and keys.size > 0
   claim is_outline_of(result, old keys, layout)
   claim never panics except [cuts.add_cost, "deep recursion"]

@@ -3,7 +3,7 @@
 part of spines
 
 // Whether the search and the rules say the same of these bounds, when sizes stop at `largest`.
-spec fn agrees_up_to<S: Ordered + Copy + Owned>(
+spec fn agrees_up_to<S: Symbol>(
   keys: [List<S>],
   problem: cuts.Problem,
   bounds: [Size],
@@ -16,7 +16,7 @@ spec fn agrees_up_to<S: Ordered + Copy + Owned>(
     and (not is_solution or cuts.rank(problem, bounds) == rank(keys, bounds))
 }
 
-proof fn same_problem_up_to<S: Ordered + Copy + Owned>(
+proof fn same_problem_up_to<S: Symbol>(
   keys: [List<S>],
   problem: cuts.Problem,
   bounds: [Size],
@@ -48,11 +48,7 @@ spec fn Draft.reached(self) -> Int {
 }
 
 // Whether a draft has the right ranges, and has made the right tabs of the first ones.
-spec fn is_right_draft<S: Ordered + Copy + Owned>(
-  keys: [List<S>],
-  draft: Draft<S>,
-  layout: Layout,
-) -> Bool {
+spec fn is_right_draft<S: Symbol>(keys: [List<S>], draft: Draft<S>, layout: Layout) -> Bool {
   opaque
 
   Draft { ranges, row } = draft
@@ -67,7 +63,7 @@ spec fn is_right_draft<S: Ordered + Copy + Owned>(
 }
 
 // Whether `draft` is the row for the next tab of the one above it, or else for the whole list.
-spec fn is_below<S: Ordered + Copy + Owned>(
+spec fn is_below<S: Symbol>(
   keys: [List<S>],
   draft: Draft<S>,
   above: [Draft<S>],
@@ -87,7 +83,7 @@ spec fn is_below<S: Ordered + Copy + Owned>(
 }
 
 // In a sorted list, the keys between two equal ones are equal too.
-proof fn equal_between<S: Ordered + Copy + Owned>(keys: [List<S>], start: Int, end: Int) {
+proof fn equal_between<S: Symbol>(keys: [List<S>], start: Int, end: Int) {
   require keys.is_sorted(), 0 <= start < end <= keys.size
   claim every at in start..end {
     if keys[start] == keys[end - 1] { keys[at] == keys[start] }
@@ -99,39 +95,30 @@ proof fn equal_between<S: Ordered + Copy + Owned>(keys: [List<S>], start: Int, e
 }
 
 // The pages as a division of the whole list, so that what's known of divisions applies to them.
-spec fn as_division<S: Ordered + Key + Copy + Owned>(outline: Outline<S>) -> Division<S> {
+spec fn as_division<S: Symbol>(outline: Outline<S>) -> Division<S> {
   Division { keys: outline.keys, ranges: page_ranges(outline.pages) }
 }
 
 // The distinguishing prefix at a cut.
-spec fn prefix_at<S: Ordered + Copy + Owned>(keys: [List<S>], at: Int) -> [S] {
+spec fn prefix_at<S: Symbol>(keys: [List<S>], at: Int) -> [S] {
   opaque
 
   if 0 < at < keys.size { keys[at].first_items(prefix_length(keys, at)) } else { [] }
 }
 
 // A label's first half depends only on where its range starts, so it's the same in every row.
-proof fn label_starts_with_prefix<S: Ordered + Copy + Owned>(keys: [List<S>], range: Range<S>) {
+proof fn label_starts_with_prefix<S: Symbol>(keys: [List<S>], range: Range<S>) {
   require is_well_labeled(keys, range), range.start > 0
   claim range.label.first == prefix_at(keys, range.start)
 }
 
 // Whether a key has reached the prefix at `start`, and hasn't reached the one at `end`.
-spec fn belongs<S: Ordered + Copy + Owned>(
-  keys: [List<S>],
-  start: Int,
-  end: Int,
-  key: [S],
-) -> Bool {
+spec fn belongs<S: Symbol>(keys: [List<S>], start: Int, end: Int, key: [S]) -> Bool {
   (start == 0 or prefix_at(keys, start) <= key) and (end == keys.size or key < prefix_at(keys, end))
 }
 
 // A key belongs on no page but the one that `find` gives.
-proof fn belongs_on_one_page<S: Ordered + Key + Copy + Owned>(
-  outline: Outline<S>,
-  key: [S],
-  number: Int,
-) {
+proof fn belongs_on_one_page<S: Symbol>(outline: Outline<S>, key: [S], number: Int) {
   require 0 <= number < outline.pages.size
   require belongs(outline.keys, outline.pages[number].start, outline.pages[number].end, key)
   claim outline.find(key) == number
@@ -152,7 +139,7 @@ proof fn belongs_on_one_page<S: Ordered + Key + Copy + Owned>(
 }
 
 // A key that belongs in a row belongs under the tab that it takes there.
-proof fn belongs_under_tab<S: Ordered + Copy + Owned>(keys: [List<S>], row: Row<S>, key: [S]) {
+proof fn belongs_under_tab<S: Symbol>(keys: [List<S>], row: Row<S>, key: [S]) {
   require divides(keys, tab_ranges(row.tabs), row.start(), row.end())
   require belongs(keys, row.start(), row.end(), key)
   claim row.tabs.get(tab_taken(row, key)) is some(tab) and belongs(keys, tab.start, tab.end, key)
@@ -163,11 +150,7 @@ proof fn belongs_under_tab<S: Ordered + Copy + Owned>(keys: [List<S>], row: Row<
 }
 
 // From any row that a key belongs in, it takes the rest of its page's path.
-proof fn leads_down_from<S: Ordered + Key + Copy + Owned>(
-  outline: Outline<S>,
-  key: [S],
-  index: Int,
-) {
+proof fn leads_down_from<S: Symbol>(outline: Outline<S>, key: [S], index: Int) {
   require 0 <= index < outline.rows.size
   require belongs(outline.keys, outline.rows[index].start(), outline.rows[index].end(), key)
   decreases index

@@ -5,10 +5,7 @@ part of spines
 
 // Following any key down from the top row, by the labels alone, ends on the page that `find` gives.
 // The tabs that it takes are that page's path.
-pub proof fn rows_lead_to_found_page<S: Ordered + Key + Copy + Owned>(
-  outline: Outline<S>,
-  key: [S],
-) {
+pub proof fn rows_lead_to_found_page<S: Symbol>(outline: Outline<S>, key: [S]) {
   spec found = outline.find(key)
   claim leads_down(outline.rows, outline.rows.size - 1, key, outline.pages[found].path, found)
 
@@ -16,10 +13,7 @@ pub proof fn rows_lead_to_found_page<S: Ordered + Key + Copy + Owned>(
 }
 
 // Every item is on a page, and on only one.
-pub proof fn each_item_has_one_page<S: Ordered + Key + Copy + Owned>(
-  outline: Outline<S>,
-  at: Size,
-) {
+pub proof fn each_item_has_one_page<S: Symbol>(outline: Outline<S>, at: Size) {
   require at < outline.keys.size
   claim any page in outline.pages { is_on(page, at) }
   claim every j, later in outline.pages {
@@ -30,11 +24,7 @@ pub proof fn each_item_has_one_page<S: Ordered + Key + Copy + Owned>(
 }
 
 // Items with equal keys are on the same page.
-pub proof fn equal_keys_share_a_page<S: Ordered + Key + Copy + Owned>(
-  outline: Outline<S>,
-  a: Size,
-  b: Size,
-) {
+pub proof fn equal_keys_share_a_page<S: Symbol>(outline: Outline<S>, a: Size, b: Size) {
   require a < outline.keys.size, b < outline.keys.size, outline.keys[a] == outline.keys[b]
   claim every page in outline.pages { is_on(page, a) == is_on(page, b) }
 
@@ -44,11 +34,7 @@ pub proof fn equal_keys_share_a_page<S: Ordered + Key + Copy + Owned>(
 pub spec fn is_on<S: Owned>(page: Page<S>, at: Int) -> Bool { page.start <= at < page.end }
 
 // Whether a row of these keys has the number of tabs that the layout calls for.
-pub spec fn is_right_count<S: Ordered + Copy + Owned>(
-  keys: [List<S>],
-  count: Int,
-  layout: Layout,
-) -> Bool {
+pub spec fn is_right_count<S: Symbol>(keys: [List<S>], count: Int, layout: Layout) -> Bool {
   is_fewest(count, keys.size, different_keys(keys), layout)
 }
 
@@ -68,7 +54,7 @@ pub spec fn is_roomy(total: Int, count: Int, layout: Layout) -> Bool {
 }
 
 // Whether a row's tolerance is the caller's, or else is more, and no less would allow any cuts.
-pub spec fn is_right_tolerance<S: Ordered + Copy + Owned>(
+pub spec fn is_right_tolerance<S: Symbol>(
   keys: [List<S>],
   count: Count,
   used: Percent,
@@ -80,7 +66,7 @@ pub spec fn is_right_tolerance<S: Ordered + Copy + Owned>(
 
 // Whether the ranges are within the tolerance, and keep within the page size if any allowed cuts
 // do. No cuts that count are shorter, or are as short and give more even sizes.
-pub spec fn is_best_row<S: Ordered + Copy + Owned>(
+pub spec fn is_best_row<S: Symbol>(
   keys: [List<S>],
   ranges: [Range<S>],
   count: Count,
@@ -109,7 +95,7 @@ pub spec fn stay_within(bounds: [Size], largest: Int) -> Bool {
 }
 
 // Whether these are the ranges and the tolerance of the row for the keys from `start` up to `end`.
-pub spec fn is_settled<S: Ordered + Copy + Owned>(
+pub spec fn is_settled<S: Symbol>(
   keys: [List<S>],
   start: Int,
   end: Int,
@@ -127,12 +113,7 @@ pub spec fn is_settled<S: Ordered + Copy + Owned>(
 }
 
 // Whether the keys from `start` up to `end` are within the page size, or are all equal.
-pub spec fn is_page<S: Ordered + Copy + Owned>(
-  keys: [List<S>],
-  start: Int,
-  end: Int,
-  layout: Layout,
-) -> Bool {
+pub spec fn is_page<S: Symbol>(keys: [List<S>], start: Int, end: Int, layout: Layout) -> Bool {
   0 <= start < end <= keys.size
     and (end - start <= layout.page_size or every at in start..end { keys[at] == keys[start] })
 }
@@ -146,16 +127,11 @@ pub spec fn page_ranges<S: Copy + Owned>(pages: [Page<S>]) -> [Range<S>] {
 }
 
 // Whether the ranges run from `start` to `end`, and have the labels that a division's would.
-pub spec fn divides<S: Ordered + Copy + Owned>(
-  keys: [List<S>],
-  ranges: [Range<S>],
-  start: Int,
-  end: Int,
-) -> Bool {
+pub spec fn divides<S: Symbol>(keys: [List<S>], ranges: [Range<S>], start: Int, end: Int) -> Bool {
   covers(ranges, start, end) and every range in ranges { is_well_labeled(keys, range) }
 }
 
-pub spec fn is_well_labeled<S: Ordered + Copy + Owned>(keys: [List<S>], range: Range<S>) -> Bool {
+pub spec fn is_well_labeled<S: Symbol>(keys: [List<S>], range: Range<S>) -> Bool {
   opaque
 
   is_labeled(keys, range) and labels.is_shortest(keys, range.start, range.end, range.label)
@@ -171,7 +147,7 @@ pub spec fn Row.end(self) -> Int {
 
 // Whether each of a row's tabs opens a page, or one of the first `earlier` rows, that has just the
 // tab's items and the tab's path.
-pub spec fn is_linked<S: Ordered + Copy + Owned>(
+pub spec fn is_linked<S: Symbol>(
   row: Row<S>,
   rows: [Row<S>],
   earlier: Int,
@@ -198,42 +174,27 @@ pub spec fn is_step(path: [Size], position: Int, longer: [Size]) -> Bool {
 
 // Whether a row is no wider than the layout allows, is settled by its rules, and has as pages just
 // the tabs that should be.
-pub spec fn is_right_row<S: Ordered + Copy + Owned>(
-  keys: [List<S>],
-  row: Row<S>,
-  layout: Layout,
-) -> Bool {
+pub spec fn is_right_row<S: Symbol>(keys: [List<S>], row: Row<S>, layout: Layout) -> Bool {
   row.tabs.size <= layout.width
     and is_settled(keys, row.start(), row.end(), tab_ranges(row.tabs), row.tolerance, layout)
     and has_right_pages(keys, row.tabs, layout)
 }
 
-pub spec fn has_right_pages<S: Ordered + Copy + Owned>(
-  keys: [List<S>],
-  tabs: [Tab<S>],
-  layout: Layout,
-) -> Bool {
+pub spec fn has_right_pages<S: Symbol>(keys: [List<S>], tabs: [Tab<S>], layout: Layout) -> Bool {
   every tab in tabs {
     (tab.opens is :page(_)) == is_page(keys, tab.start, tab.end, layout)
   }
 }
 
 // Whether this is the outline of these keys that the caller asked for.
-pub spec fn is_outline_of<S: Ordered + Key + Copy + Owned>(
-  outline: Outline<S>,
-  keys: [List<S>],
-  layout: Layout,
-) -> Bool {
+pub spec fn is_outline_of<S: Symbol>(outline: Outline<S>, keys: [List<S>], layout: Layout) -> Bool {
   outline.keys == keys
     and (every row in outline.rows { is_right_row(outline.keys, row, layout) })
     and every page in outline.pages { is_page(outline.keys, page.start, page.end, layout) }
 }
 
 // Whether this is the refusal of keys that are out of order, or of an empty list.
-pub spec fn rules_out_outline<S: Ordered + Copy + Owned>(
-  refusal: Refusal,
-  keys: [List<S>],
-) -> Bool {
+pub spec fn rules_out_outline<S: Symbol>(refusal: Refusal, keys: [List<S>]) -> Bool {
   match refusal {
     :unsorted(_) => explains(refusal, keys, 1)
     :too_few_keys(found) => found == 0 and keys.is_empty()
@@ -242,13 +203,13 @@ pub spec fn rules_out_outline<S: Ordered + Copy + Owned>(
 }
 
 // The tab that a reader takes: the last whose label doesn't start after the key, or else the first.
-pub spec fn tab_taken<S: Ordered + Copy + Owned>(row: Row<S>, key: [S]) -> Int {
+pub spec fn tab_taken<S: Symbol>(row: Row<S>, key: [S]) -> Int {
   row.tabs.find_last_where(tab => tab.label.first <= key) else 0
 }
 
 // Whether following a key down from the row at `index` takes the tabs in `path`, and ends on
 // `page`.
-pub spec fn leads_down<S: Ordered + Copy + Owned>(
+pub spec fn leads_down<S: Symbol>(
   rows: [Row<S>],
   index: Int,
   key: [S],

@@ -2,7 +2,7 @@
 
 import ./cuts
 import ./labels { as_written }
-import ./spines { Count, Label, Layout, Percent }
+import ./spines { Count, Label, Layout, Percent, Symbol }
 
 pub data Request { count: Count, tolerance: Percent }
 pub data Session { at: Size, first: Request, subdivisions: List<(Size, Request)> }
@@ -11,7 +11,7 @@ pub data Item<Key: Owned> { id: Int, key: Key }
 
 // An item's key leads to its range after a division and any subdivisions, including refused ones.
 // Nothing on the way panics, so the calls can't `require` more than is tested here.
-fn is_found<S: Ordered + Key + Copy + Owned>(items: [Item<List<S>>], session: Session) -> Bool {
+fn is_found<S: Symbol>(items: [Item<List<S>>], session: Session) -> Bool {
   claim result
   claim never panics except [cuts.add_cost, "deep recursion"]
 
@@ -33,7 +33,7 @@ fn is_found<S: Ordered + Key + Copy + Owned>(items: [Item<List<S>>], session: Se
 }
 
 // `find` can't `require` anything of its key, so one that no item has is looked up too.
-fn find_any<S: Ordered + Key + Copy + Owned>(division: spines.Division<S>, key: [S]) -> Size {
+fn find_any<S: Symbol>(division: spines.Division<S>, key: [S]) -> Size {
   claim never panics
 
   division.find(key)
@@ -54,11 +54,7 @@ pub fn text_is_found(items: [Item<Text>], at: Size, request: Request) -> Bool {
 
 // A sorted list is never refused an outline. An item's key leads to the page that holds it, which
 // is short unless all its keys are equal, and no row is too wide.
-fn is_on_short_page<S: Ordered + Key + Copy + Owned>(
-  items: [Item<List<S>>],
-  at: Size,
-  layout: Layout,
-) -> Bool {
+fn is_on_short_page<S: Symbol>(items: [Item<List<S>>], at: Size, layout: Layout) -> Bool {
   claim result
   claim never panics except [cuts.add_cost, "deep recursion"]
 
@@ -79,7 +75,7 @@ fn is_on_short_page<S: Ordered + Key + Copy + Owned>(
     and outline.rows.all(row => row.tabs.size <= width)
 }
 
-fn find_any_page<S: Ordered + Key + Copy + Owned>(outline: spines.Outline<S>, key: [S]) -> Size {
+fn find_any_page<S: Symbol>(outline: spines.Outline<S>, key: [S]) -> Size {
   claim never panics
 
   outline.find(key)

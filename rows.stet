@@ -10,7 +10,7 @@ type Plan<S: Owned> { ranges: List<Range<S>>, tolerance: Percent }
 
 // Plans the row for the keys from `start` up to `end`. `all_costs` are the whole list's, so that
 // long keys aren't compared again at every level.
-fn plan_row<S: Ordered + Copy + Owned>(
+fn plan_row<S: Symbol>(
   keys: [List<S>],
   all_costs: [Size?],
   start: Size,
@@ -79,7 +79,7 @@ fn tab_count(total: Size, different: Size, layout: Layout) -> Count {
 }
 
 // The best cuts that are within the tolerance, and give no tab more than `largest` items.
-fn bounds_up_to<S: Ordered + Copy + Owned>(
+fn bounds_up_to<S: Symbol>(
   keys: [List<S>],
   costs: [Size?],
   count: Count,

@@ -4,10 +4,7 @@
 part of spines
 
 // Every item is in a range, and in only one.
-pub proof fn each_item_has_one_range<S: Ordered + Key + Copy + Owned>(
-  division: Division<S>,
-  at: Size,
-) {
+pub proof fn each_item_has_one_range<S: Symbol>(division: Division<S>, at: Size) {
   require at < division.keys.size
   claim any range in division.ranges { holds(range, at) }
   claim every j, later in division.ranges {
@@ -20,11 +17,7 @@ pub proof fn each_item_has_one_range<S: Ordered + Key + Copy + Owned>(
 }
 
 // Items with equal keys are in the same range.
-pub proof fn equal_keys_stay_together<S: Ordered + Key + Copy + Owned>(
-  division: Division<S>,
-  a: Size,
-  b: Size,
-) {
+pub proof fn equal_keys_stay_together<S: Symbol>(division: Division<S>, a: Size, b: Size) {
   require a < division.keys.size, b < division.keys.size, division.keys[a] == division.keys[b]
   claim every range in division.ranges { holds(range, a) == holds(range, b) }
 
@@ -48,7 +41,7 @@ pub spec fn covers<S: Owned>(ranges: [Range<S>], start: Int, end: Int) -> Bool {
 
 // Whether a label's halves are prefixes of its range's first and last keys, and its first half
 // comes after the key before the range.
-pub spec fn is_labeled<S: Ordered + Copy + Owned>(keys: [List<S>], range: Range<S>) -> Bool {
+pub spec fn is_labeled<S: Symbol>(keys: [List<S>], range: Range<S>) -> Bool {
   range.start < range.end <= keys.size
     and keys[range.start].starts_with(range.label.first)
     and keys[range.end - 1].starts_with(range.label.last)
@@ -57,7 +50,7 @@ pub spec fn is_labeled<S: Ordered + Copy + Owned>(keys: [List<S>], range: Range<
 
 // Whether `bounds`, which has each range's start and then the last one's end, divides the keys into
 // `count` ranges that are within the tolerance, without separating equal keys.
-pub spec fn is_allowed<S: Ordered + Copy + Owned>(
+pub spec fn is_allowed<S: Symbol>(
   keys: [List<S>],
   bounds: [Size],
   count: Count,
@@ -76,11 +69,11 @@ pub spec fn is_allowed<S: Ordered + Copy + Owned>(
 
 // The total length of the distinguishing prefixes at the cuts. Each is what the keys on either side
 // of its cut have in common, and one symbol more.
-pub spec fn total_length<S: Ordered + Copy + Owned>(keys: [List<S>], bounds: [Size]) -> Int {
+pub spec fn total_length<S: Symbol>(keys: [List<S>], bounds: [Size]) -> Int {
   range_list(1, bounds.size - 1).sum(i => prefix_length(keys, bounds[i]))
 }
 
-pub spec fn prefix_length<S: Ordered + Copy + Owned>(keys: [List<S>], at: Int) -> Int {
+pub spec fn prefix_length<S: Symbol>(keys: [List<S>], at: Int) -> Int {
   if 0 < at < keys.size { keys[at - 1].common_prefix(keys[at]).size + 1 } else { 0 }
 }
 
@@ -90,7 +83,7 @@ pub spec fn squared_sizes(bounds: [Size]) -> Int {
 }
 
 // What cuts are ranked by. The shortest come first, and of those the most even.
-pub spec fn rank<S: Ordered + Copy + Owned>(keys: [List<S>], bounds: [Size]) -> (Int, Int) {
+pub spec fn rank<S: Symbol>(keys: [List<S>], bounds: [Size]) -> (Int, Int) {
   (total_length(keys, bounds), squared_sizes(bounds))
 }
 
@@ -106,7 +99,7 @@ pub spec fn rank_of_ranges<S: Owned>(ranges: [Range<S>]) -> (Int, Int) {
 
 // Whether there are `count` ranges, each within the tolerance, and no allowed cuts are shorter, or
 // are as short and give more even sizes.
-pub spec fn is_best<S: Ordered + Copy + Owned>(
+pub spec fn is_best<S: Symbol>(
   keys: [List<S>],
   ranges: [Range<S>],
   count: Count,
@@ -121,20 +114,12 @@ pub spec fn is_best<S: Ordered + Copy + Owned>(
     }
 }
 
-pub spec fn is_impossible<S: Ordered + Copy + Owned>(
-  keys: [List<S>],
-  count: Count,
-  tolerance: Percent,
-) -> Bool {
+pub spec fn is_impossible<S: Symbol>(keys: [List<S>], count: Count, tolerance: Percent) -> Bool {
   every bounds: List<Size> { not is_allowed(keys, bounds, count, tolerance) }
 }
 
 // Whether a refusal is the right one for these keys, and has the right number in it.
-pub spec fn explains<S: Ordered + Copy + Owned>(
-  refusal: Refusal,
-  keys: [List<S>],
-  count: Count,
-) -> Bool {
+pub spec fn explains<S: Symbol>(refusal: Refusal, keys: [List<S>], count: Count) -> Bool {
   match refusal {
     :unsorted(at) => 0 < at < keys.size and keys[..at].is_sorted() and keys[at] < keys[at - 1]
     :too_few_keys(found) => keys.is_sorted() and found == different_keys(keys) and found < count
@@ -145,10 +130,10 @@ pub spec fn explains<S: Ordered + Copy + Owned>(
 }
 
 // How many different keys a sorted list has.
-pub spec fn different_keys<S: Ordered + Copy + Owned>(keys: [List<S>]) -> Int {
+pub spec fn different_keys<S: Symbol>(keys: [List<S>]) -> Int {
   range_list(0, keys.size).count(at => is_last_of_its_kind(keys, at))
 }
 
-pub spec fn is_last_of_its_kind<S: Ordered + Copy + Owned>(keys: [List<S>], at: Int) -> Bool {
+pub spec fn is_last_of_its_kind<S: Symbol>(keys: [List<S>], at: Int) -> Bool {
   not (0 <= at < keys.size - 1 and keys[at] == keys[at + 1])
 }

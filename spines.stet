@@ -1,9 +1,7 @@
 // Divides a sorted list into similar-sized ranges with the shortest labels that tell them apart,
 // like the spines of an encyclopedia.
 //
-// A key is a list of symbols, and keys are compared as `<` compares lists. A symbol can be of any
-// ordered type that holds no float, since a NaN has no place in the order. That's what `Key` is for
-// in the signatures below: floats are the only types that are Ordered and not Key.
+// A key is a list of symbols, and keys are compared as `<` compares lists.
 
 pub module
 
@@ -19,6 +17,7 @@ pub type Percent = sizes.Percent
 pub type PageSize = Int where it >= 1
 pub type Width = Int where it >= 2
 pub type Label<S: Owned> = labels.Label<S>
+pub trait Symbol = labels.Symbol
 
 pub const default_tolerance: Percent = 20
 
@@ -32,7 +31,7 @@ pub fn Range.size(self) -> Int {
 }
 
 // The ranges of a list, in order. It keeps the items' keys, and not the items.
-pub type Division<S: Ordered + Key + Copy + Owned> {
+pub type Division<S: Symbol> {
   pub readonly keys: List<List<S>>,
   pub readonly ranges: List<Range<S>>,
 }
@@ -65,7 +64,7 @@ Refusal is Shown {
 
 // Divides items that are sorted by `key` into `count` ranges, whose sizes are within `tolerance`
 // percent of the average. It calls `key` once for each item.
-pub fn divide<Item, S: Ordered + Key + Copy + Owned>(
+pub fn divide<Item, S: Symbol>(
   items: [Item],
   key: fn(Item) -> List<S>,
   count: Count,
@@ -108,7 +107,7 @@ pub fn divide_text<Item>(
 }
 
 // The same as `divide`, for a list of the keys themselves.
-pub fn divide_keys<S: Ordered + Key + Copy + Owned>(
+pub fn divide_keys<S: Symbol>(
   take keys: List<List<S>>,
   count: Count,
   tolerance: Percent = default_tolerance,
@@ -195,14 +194,14 @@ pub fn Division.subdivide(
   @ranges.append(later)
 }
 
-fn check_sorted<S: Ordered + Copy + Owned>(keys: [List<S>]) fails Refusal {
+fn check_sorted<S: Symbol>(keys: [List<S>]) fails Refusal {
   for at in 1..keys.size {
     if keys[at] < keys[at - 1] { fail :unsorted(at) }
   }
 }
 
 // Divides the keys from `start` up to `end`. Their labels also tell them from the keys outside.
-fn ranges_between<S: Ordered + Copy + Owned>(
+fn ranges_between<S: Symbol>(
   keys: [List<S>],
   start: Size,
   end: Size,
@@ -235,7 +234,7 @@ fn ranges_between<S: Ordered + Copy + Owned>(
 }
 
 // The ranges that `bounds`, which count from `start`, make of the keys from there up to `end`.
-fn labeled_ranges<S: Ordered + Copy + Owned>(
+fn labeled_ranges<S: Symbol>(
   keys: [List<S>],
   start: Size,
   end: Size,
@@ -272,11 +271,8 @@ fn labeled_ranges<S: Ordered + Copy + Owned>(
   ranges
 }
 
-fn choose_bounds<S: Ordered + Copy + Owned>(
-  keys: [List<S>],
-  count: Count,
-  tolerance: Percent,
-) -> List<Size> fails Refusal {
+fn choose_bounds<S: Symbol>(keys: [List<S>], count: Count, tolerance: Percent) -> List<Size>
+    fails Refusal {
   claim if fails refusal { explains(refusal, keys, count) }
   claim never panics except [cuts.add_cost, "deep recursion"]
   proved require keys.is_sorted()
@@ -308,7 +304,7 @@ fn choose_bounds<S: Ordered + Copy + Owned>(
   cuts.cheapest_bounds(problem) else fail :too_uneven(unevenness.least_needed(costs, count))
 }
 
-fn cut_costs<S: Ordered + Copy + Owned>(keys: [List<S>]) -> List<Size?> {
+fn cut_costs<S: Symbol>(keys: [List<S>]) -> List<Size?> {
   claim are_costs(keys, result)
 
   List.filled_by(keys.size + 1, at => cut_cost(keys, at))

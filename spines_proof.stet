@@ -2,12 +2,12 @@
 
 part of spines
 
-spec fn is_boundary<S: Ordered + Copy + Owned>(keys: [List<S>], at: Size) -> Bool {
+spec fn is_boundary<S: Symbol>(keys: [List<S>], at: Size) -> Bool {
   at == 0 or (at < keys.size and keys[at - 1] < keys[at])
 }
 
 // Whether `bounds` rise from 0 to the number of keys, without separating equal ones.
-spec fn are_bounds<S: Ordered + Copy + Owned>(keys: [List<S>], bounds: [Size]) -> Bool {
+spec fn are_bounds<S: Symbol>(keys: [List<S>], bounds: [Size]) -> Bool {
   bounds.size >= 2
     and bounds[0] == 0
     and bounds[bounds.size - 1] == keys.size
@@ -17,7 +17,7 @@ spec fn are_bounds<S: Ordered + Copy + Owned>(keys: [List<S>], bounds: [Size]) -
     }
 }
 
-proof fn keys_rise<S: Ordered + Copy + Owned>(keys: [List<S>], i: Int, j: Int) {
+proof fn keys_rise<S: Symbol>(keys: [List<S>], i: Int, j: Int) {
   require keys.is_sorted(), 0 <= i <= j < keys.size
   decreases j - i
   claim keys[i] <= keys[j]
@@ -41,12 +41,7 @@ proof fn no_gaps<S: Owned>(ranges: [Range<S>], end: Int, at: Int, last: Int) {
 }
 
 // A key has reached the label of its own range and of each earlier one, and not of any later one.
-proof fn reaches_label<S: Ordered + Key + Copy + Owned>(
-  division: Division<S>,
-  index: Int,
-  at: Int,
-  other: Int,
-) {
+proof fn reaches_label<S: Symbol>(division: Division<S>, index: Int, at: Int, other: Int) {
   require 0 <= index < division.ranges.size, 1 <= other < division.ranges.size
   require division.ranges[index].start <= at < division.ranges[index].end
   claim (division.ranges[other].label.first <= division.keys[at]) == (other <= index)
@@ -57,7 +52,7 @@ proof fn reaches_label<S: Ordered + Key + Copy + Owned>(
   if other <= index { keys_rise(keys, start, at) } else { keys_rise(keys, at, start - 1) }
 }
 
-proof fn labels_bound_keys<S: Ordered + Key + Copy + Owned>(division: Division<S>) {
+proof fn labels_bound_keys<S: Symbol>(division: Division<S>) {
   claim every index, range in division.ranges {
     every at in range.start..range.end {
       every other in 1..division.ranges.size {
@@ -69,7 +64,7 @@ proof fn labels_bound_keys<S: Ordered + Key + Copy + Owned>(division: Division<S
   }
 }
 
-proof fn labels_rise<S: Ordered + Key + Copy + Owned>(division: Division<S>) {
+proof fn labels_rise<S: Symbol>(division: Division<S>) {
   claim every j in 1..division.ranges.size {
     every i in 1..j {
       division.ranges[i].label.first < division.ranges[j].label.first
@@ -80,7 +75,7 @@ proof fn labels_rise<S: Ordered + Key + Copy + Owned>(division: Division<S>) {
 }
 
 // A label's first half comes after the keys of the earlier ranges, and after no others.
-proof fn labels_split_keys<S: Ordered + Key + Copy + Owned>(division: Division<S>) {
+proof fn labels_split_keys<S: Symbol>(division: Division<S>) {
   claim every index in 1..division.ranges.size {
     every at, key in division.keys {
       (key < division.ranges[index].label.first) == (at < division.ranges[index].start)
@@ -97,12 +92,7 @@ proof fn labels_split_keys<S: Ordered + Key + Copy + Owned>(division: Division<S
 }
 
 // A key outside a range is beyond one of its cuts, across which the keys differ.
-proof fn stays_with<S: Ordered + Key + Copy + Owned>(
-  division: Division<S>,
-  index: Int,
-  inside: Size,
-  other: Size,
-) {
+proof fn stays_with<S: Symbol>(division: Division<S>, index: Int, inside: Size, other: Size) {
   require 0 <= index < division.ranges.size,
     holds(division.ranges[index], inside),
     other < division.keys.size
@@ -119,7 +109,7 @@ proof fn stays_with<S: Ordered + Key + Copy + Owned>(
   }
 }
 
-spec fn are_costs<S: Ordered + Copy + Owned>(keys: [List<S>], costs: [Size?]) -> Bool {
+spec fn are_costs<S: Symbol>(keys: [List<S>], costs: [Size?]) -> Bool {
   costs.size == keys.size + 1 and every at, cost in costs {
     if at == 0 or (at < keys.size and keys[at - 1] == keys[at]) {
       cost is none
@@ -129,11 +119,7 @@ spec fn are_costs<S: Ordered + Copy + Owned>(keys: [List<S>], costs: [Size?]) ->
   }
 }
 
-proof fn each_key_has_an_end<S: Ordered + Copy + Owned>(
-  keys: [List<S>],
-  costs: [Size?],
-  done: Int,
-) {
+proof fn each_key_has_an_end<S: Symbol>(keys: [List<S>], costs: [Size?], done: Int) {
   require are_costs(keys, costs), 0 <= done <= keys.size
   claim costs[..done + 1].count(cost => cost is not none)
     == range_list(0, done).count(at => is_last_of_its_kind(keys, at))
@@ -142,7 +128,7 @@ proof fn each_key_has_an_end<S: Ordered + Copy + Owned>(
 }
 
 // The first `done` ranges end at as many different places, so there are that many different keys.
-proof fn each_range_has_an_end<S: Ordered + Copy + Owned>(
+proof fn each_range_has_an_end<S: Symbol>(
   keys: [List<S>],
   costs: [Size?],
   bounds: [Size],
@@ -159,7 +145,7 @@ proof fn each_range_has_an_end<S: Ordered + Copy + Owned>(
 }
 
 // Whether the search and the rules say the same of these bounds.
-spec fn agrees<S: Ordered + Copy + Owned>(
+spec fn agrees<S: Symbol>(
   keys: [List<S>],
   problem: cuts.Problem,
   bounds: [Size],
@@ -170,7 +156,7 @@ spec fn agrees<S: Ordered + Copy + Owned>(
     and (not is_solution or cuts.rank(problem, bounds) == rank(keys, bounds))
 }
 
-proof fn same_problem<S: Ordered + Copy + Owned>(
+proof fn same_problem<S: Symbol>(
   keys: [List<S>],
   problem: cuts.Problem,
   bounds: [Size],
@@ -187,12 +173,7 @@ proof fn same_problem<S: Ordered + Copy + Owned>(
   if cuts.is_solution(problem, bounds) { same_costs(keys, problem, bounds, problem.count) }
 }
 
-proof fn same_costs<S: Ordered + Copy + Owned>(
-  keys: [List<S>],
-  problem: cuts.Problem,
-  bounds: [Size],
-  done: Int,
-) {
+proof fn same_costs<S: Symbol>(keys: [List<S>], problem: cuts.Problem, bounds: [Size], done: Int) {
   require are_costs(keys, problem.costs), cuts.is_solution(problem, bounds), 0 <= done < bounds.size
   claim cuts.rank_up_to(problem, bounds, done).0
     == range_list(1, done + 1).sum(i => prefix_length(keys, bounds[i]))
@@ -202,19 +183,14 @@ proof fn same_costs<S: Ordered + Copy + Owned>(
   if done > 0 { same_costs(keys, problem, bounds, done - 1) }
 }
 
-proof fn same_tolerances<S: Ordered + Copy + Owned>(keys: [List<S>], costs: [Size?], count: Count) {
+proof fn same_tolerances<S: Symbol>(keys: [List<S>], costs: [Size?], count: Count) {
   require are_costs(keys, costs)
   claim every tolerance: Percent {
     unevenness.is_enough(costs, count, tolerance) == not is_impossible(keys, count, tolerance)
   }
 }
 
-proof fn labels_add_up<S: Ordered + Copy + Owned>(
-  keys: [List<S>],
-  bounds: [Size],
-  ranges: [Range<S>],
-  done: Int,
-) {
+proof fn labels_add_up<S: Symbol>(keys: [List<S>], bounds: [Size], ranges: [Range<S>], done: Int) {
   require bounds.size == ranges.size + 1, 1 <= done <= ranges.size
   require every i in 1..ranges.size { ranges[i].label.first.size == prefix_length(keys, bounds[i]) }
   claim ranges[1..done].sum(range => range.label.first.size)

@@ -19,6 +19,9 @@ pub data Reading { value: F64 }
 Reading is Ordered
 
 pub type Price = Decimal(2)
+pub type Code = distinct Text
+
+pub fn halve<S: spines.Symbol>(keys: [List<S>]) -> spines.Division<S> { spines.divide_keys(keys, 2) }
 
 pub fn call($1) { _ = $2 }
 END
@@ -47,10 +50,13 @@ for call in 'spines.divide_keys(keys, 2)' 'spines.divide(keys, key => key, 2)' \
     refused "keys: List<List<$symbol>>" "$call" 'unmet-trait.*float'
   done
 
-  for symbol in u16 Bool '(Int, Text)' 'List<u8>' Version Price Moment; do
+  for symbol in u16 Bool '(Int, Text)' 'List<u8>' Version Price Moment Size Code 'Box<Int>'; do
     accepted "keys: List<List<$symbol>>" "$call"
   done
 done
+
+# A caller's own generic code can pass its symbols on.
+accepted 'keys: List<List<Version>>' 'halve(keys)'
 
 # Only characters can be written side by side without different labels reading the same.
 accepted 'label: spines.Label<Char>' 'label.text()'
