@@ -1,12 +1,11 @@
 # Notes
 
 ## Open questions about the spec
-- **Should a label's first half drop its marks too, though readers would then open the wrong tab?**
-  The ticket on stray commas says that each half drops them. That clashes with rules 1 and 9, so only
-  the last half does. A first half ends on the one symbol that tells it from the key before it. Ames,
-  "Van Buren", "Van, Al" and Young are written "A to Van | Van, to Y". With "Van to Y", a reader would
-  look for Van Buren in the second tab. One alternative is to write on past the marks, as in
-  "Van, A to Y", but a label would have to hold more of its key than it does.
+- **Is it all right that callers' generic code has to change?** To write a first half on past its
+  marks, a division has to know which symbols are marks. So a caller's function that's generic in its
+  symbols now declares them as `spines.Symbol`, and a pattern that takes a `Label` apart needs `..`.
+  The alternative is for every label to copy both of its keys. That would slow every request, and a
+  label would no longer equal one that's built from its two halves.
 
 ## Rules that must always hold
 Of a division:
@@ -48,6 +47,8 @@ Of a label of characters that's written with no separator:
 20. A label with no mark at the end of either half is written with all of both. The marks are the
     space, the comma, the period, the hyphen (-) and the plain apostrophe (').
 21. Rules 1 and 9 also hold for a reader, who has only the written labels.
+22. A written first half drops nothing. Unless I built the label from two halves, it ends on a mark
+    only if it's its whole key.
 
 ## Other rules
 - Only a label's first half counts toward "shortest", and not that of the first range.
@@ -61,6 +62,4 @@ Of a label of characters that's written with no separator:
 - A key that the next key starts with is shown whole, so "A to Ann" may be followed by "Anna to B".
 - The first label starts, and the last one ends, with a single symbol unless it would run backward.
 - An empty key is allowed. It comes first, and its half of a label is empty, as in " to D".
-- A written label's last half drops the marks at its end, until it would be empty or come before the
-  first half. The first half keeps its own, for rule 21: "De Luca" after "De" starts at "De ".
 - Labels aren't made longer to end on a whole grapheme. To get that, use graphemes as the symbols.

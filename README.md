@@ -43,7 +43,7 @@ use the same key, and labels are prefixes of that key.
 | `division.find(key)` | Returns the index of the range for any key: the last one whose `label.first` isn't after the key, or else 0. Code that has only the labels can do the same. |
 | `division.subdivide(index, count, tolerance)` | Replaces one range with `count` parts, which are then `ranges[index..index + count]`. |
 | `label.first`, `label.last` | Prefixes of the range's first and last keys. |
-| `label.text(between)` | Writes "Ca to Del", or just "D" if the halves are the same. `between` is " to " unless you give one. It's only for Chars, and drops the [marks](#marks) at the label's end. |
+| `label.text(between)` | Writes "Ca to Del", or just "D" if the halves are the same. `between` is " to " unless you give one. It's only for Chars, and tidies the [marks](#marks) at the ends of the halves. |
 | `label.text_with(separator, between)` | Writes every symbol, of any type, with `separator` between them: "." writes "1.11 to 2". Use one that no symbol contains, or "" for single digits or graphemes. |
 
 A symbol can be of any ordered type that holds no float. A NaN has no place in the order, so with
@@ -61,18 +61,34 @@ that have the least total distance from perfectly even cuts.
 
 ## Marks
 The marks are the space, the comma, the period, the hyphen (-) and the plain apostrophe (').
-`label.text` drops them from the end of the last half, one at a time, and stops where that half would
-be empty or come before the first. `label.last` still has them, and `text_with` writes them.
+`label.text` keeps them from the ends of a label's halves, in three steps:
+1. A first half that ends on a mark is written on along its key, up to and including the next
+   character that isn't one, or else to the key's end. It never drops a mark: if "Van," became "Van",
+   readers would look there for "Van Buren", which is in the range before.
+2. If the last half would then come before the first, it's written on along its own key, just until
+   it doesn't.
+3. The last half drops the marks at its end, one at a time, and stops where it would be empty or come
+   before the first as written.
 
-| `first` | `last` | `text()` | Why |
-|-|-|-|-|
-| "R" | "St. " | "R to St" | Both marks are dropped. |
-| "O" | "O'" | "O" | The halves are then the same. |
-| "Van D" | "Van," | "Van D to Van," | "Van" comes before "Van D". |
-| "Van," | "Y" | "Van, to Y" | The first half keeps its marks. |
+| First and last keys | `first` | `last` | `text()` | Why |
+|-|-|-|-|-|
+| "De Luca", "Evans" | "De " | "E" | "De L to E" | The first half is written on. |
+| "De Luca", "De Mille" | "De " | "De " | "De L to De M" | So is the last. |
+| "Co.", "Dunn" | "Co." | "D" | "Co. to D" | The key ends there. |
+| "Rye", "St. Ives" | "R" | "St. " | "R to St" | Both marks are dropped. |
+| "O'Brien", "O'Neil" | "O" | "O'" | "O" | The halves are then the same. |
+| "Van Dyke", "Van, Al" | "Van D" | "Van," | "Van D to Van," | "Van" comes before "Van D". |
 
-A first half ends on the one symbol that tells it from the range before. If "Van, to Y" lost its
-comma, readers would look there for "Van Buren", which is in the earlier range.
+Only the text changes. `find` goes by `label.first`, and `text_with` writes just the two halves. A
+label keeps what it's written on with in `after_first` and `after_last`, which are empty unless `first`
+ends on a mark, and which `==` compares too. One that you build as `Label { first, last }` has
+neither, so only step 3 applies to it.
+
+The written labels lead a reader to every item's own range, but there are two things to know:
+- For a key that no item has, a reader may stop one tab before `find` does. With "C to De | De L to E",
+  a reader looks for "De Brun" in the first, and `find` gives the second.
+- A key that itself ends in a space can still give a half that does, as in "C to De | De  to E" for
+  the key "De ". Nobody sees that space, so trim your keys.
 
 ## Refusals
 The package never quietly gives you something other than you asked for. It fails with a `Refusal`,
@@ -210,12 +226,15 @@ These are proved of the two halves that `label.text` writes, for any range, tab 
 has the claims. Putting the halves together as text is only tested.
 - Each half is a prefix of its key, and is empty only if the key is. The last half doesn't come before
   the first.
-- The first half is all of `label.first`, so the written halves lead where `find` does. That counts
-  every character, even a final space that a reader can't see, as in "C to De | De  to E".
+- The first half comes after the keys of the earlier ranges and no others, so it leads a reader to
+  each item's own range. That counts every character, even the space that a key may end in.
+- The first half has all of `label.first`, and is written on only while it ends on a mark. It still
+  ends on one only if it's the whole key. The last half is written on only while it comes before the
+  first.
 - The last half loses nothing but marks from its end, and keeps one there only if it would otherwise
   be empty or come before the first half. Without its marks, it may also match the next range's keys,
   as "Barr" does in "A to Barr | Barre to C".
-- If `label.last` doesn't end on a mark, `text` writes what `text_with("")` does.
+- If neither `label.first` nor `label.last` ends on a mark, `text` writes what `text_with("")` does.
 
 ## Where the proofs stop
 - They are for symbols that are Chars, bytes, Ints or Texts, and for a `key` that reads a field of
@@ -241,5 +260,5 @@ that sum and a caller's mistakes.
 
 The tests compare short lists with models that try every set of cuts, and divide and nest 20,000
 names. test/million.stet divides a million. test/million_outline.stet nests a million, and builds an
-outline that's 4,999 rows deep. Labels' texts are compared with a model that drops one mark at a time,
-and tests/marks.tests looks names up by those texts alone.
+outline that's 4,999 rows deep. Labels' texts are compared with models that add and drop one character
+at a time, and tests/marks.tests looks names up by those texts alone.

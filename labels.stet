@@ -3,7 +3,14 @@
 part labels_proof
 
 // Names a range by a prefix of its first key and a prefix of its last, as in "Ca to Del".
-pub data Label<S: Owned> { first: List<S>, last: List<S> }
+pub data Label<S: Owned> {
+  first: List<S>,
+  last: List<S>,
+  // The symbols of each half's key that `text` writes on with. Both are empty unless `first` ends
+  // on a mark.
+  after_first: List<S> = [],
+  after_last: List<S> = [],
+}
 
 // What keys are made of. Every ordered type is one unless it holds a float, since a NaN has no
 // place in the order. That's what `Key` is for: floats are the only types that are Ordered and not
@@ -11,6 +18,8 @@ pub data Label<S: Owned> { first: List<S>, last: List<S> }
 pub trait Symbol: Ordered + Key + Copy + Owned reads {
   // Whether it would look like a typing mistake at the end of a label.
   is_mark(self) -> Bool uses nothing
+    claim never panics
+    claim terminates
 }
 
 Char is Symbol {
@@ -39,8 +48,9 @@ trait Character {
 
 Char is Character
 
-// Writes "Ca to Del", or just "Q" if the two halves are the same. The last half drops the spaces,
-// commas, periods, hyphens and apostrophes at its end, short of being empty or running backward.
+// Writes "Ca to Del", or just "Q" if the two halves are the same. Where it can, it ends neither
+// half on a space, comma, period, hyphen or apostrophe: the first is written on past them, and the
+// last drops them.
 pub fn Label.text<S: Character + Symbol + Shown>(self, between: Str = " to ") -> Text {
   claim never panics
   claim terminates
@@ -49,27 +59,30 @@ pub fn Label.text<S: Character + Symbol + Shown>(self, between: Str = " to ") ->
   as_written(self).text_with("", between)
 }
 
-// The halves that `text` writes. The first keeps its marks, since its last symbol is all that tells
-// it from the key before it. If "Van," became "Van", readers would look there for "Van Buren".
+// The halves that `text` writes. The first never drops a mark, which may be all that tells it from
+// the key before it. If "Van," became "Van", readers would look there for "Van Buren".
 pub fn as_written<S: Symbol>(label: Label<S>) -> Label<S> {
-  claim result.first == label.first and label.last.starts_with(result.last)
-  claim result.last.is_empty() == label.last.is_empty()
-  claim if label.first <= label.last { result.first <= result.last }
+  spec whole_last = label.last + label.after_last
+  claim result.first == label.first + label.after_first and result.last.is_prefix_of(whole_last)
+  claim result.last.is_empty() == whole_last.is_empty()
+  claim if result.first <= whole_last { result.first <= result.last }
 
   // Only marks are dropped, and as many as may be.
-  claim every at in result.last.size..label.last.size { label.last[at].is_mark() }
+  claim every at in result.last.size..whole_last.size { whole_last[at].is_mark() }
   claim if result.last.size > 1 and result.last[result.last.size - 1].is_mark() {
     result.last[..result.last.size - 1] < result.first
   }
 
-  Label { first, last } = label
-  if last < first { return label }  // Only a label that a caller built can run backward.
+  first = label.first + label.after_first
+  var last = label.last + label.after_last
+  if last < first { return Label { first, last } }  // Only a caller's own label can run backward.
 
   // Any shorter, and the last half would come before the first, or be empty.
   least = max(forward_length(first, last), 1)
   var size = last.size
   while size > least and last[size - 1].is_mark() { size -= 1 }
-  Label { first, last: last[..size] }
+  last.truncate(size)
+  Label { first, last }
 }
 
 // Writes every symbol, of any type, with `separator` between those of each half, as in "1.11 to 2".
@@ -106,7 +119,7 @@ pub fn label_of<S: Symbol>(keys: [List<S>], start: Size, end: Size) -> Label<S> 
       and result.first.size == keys[start - 1].common_prefix(keys[start]).size + 1
   }
 
-  claim if keys[start] <= keys[end - 1] { is_shortest(keys, start, end, result) }
+  claim if keys[start] <= keys[end - 1] { is_right(keys, start, end, result) }
 
   (first_key, last_key) = (keys[start], keys[end - 1])
   from_previous = if start == 0 { 1 } else { parting_length(keys[start - 1], first_key) }
@@ -118,7 +131,53 @@ pub fn label_of<S: Symbol>(keys: [List<S>], start: Size, end: Size) -> Label<S> 
   proof parting_tells(keys, start, start - 1, from_previous)
   proof parting_tells(keys, end - 1, end, from_next)
   proof if first_key <= last_key { parting_runs_forward(first, last_key, from_first) }
-  Label { first, last: last_key.first_items(max(from_next, from_first)) }
+  last = last_key.first_items(max(from_next, from_first))
+  prove if first_key <= last_key { is_shortest(keys, start, end, Label { first, last }) }
+  written_on(first, last, first_key, last_key)
+}
+
+// The label with these halves, and as much more of their keys as `text` needs.
+fn written_on<S: Symbol>(first: [S], last: [S], first_key: [S], last_key: [S]) -> Label<S> {
+  proved require first_key.starts_with(first) and last_key.starts_with(last)
+  claim never panics
+  claim result.first == first and result.last == last
+  claim if first_key <= last_key and first <= last { is_written_on(first_key, last_key, result) }
+
+  var size = first.size
+  while 0 < size < first_key.size and first_key[size - 1].is_mark() {
+    invariant first.size <= size <= first_key.size
+    invariant every shorter in first.size..size { shorter > 0 and first_key[shorter - 1].is_mark() }
+
+    size += 1
+  }
+
+  if size == first.size { return Label { first, last } }
+
+  needed = forward_length(first_key[..size], last_key)
+  proof if first_key <= last_key { parting_runs_forward(first_key[..size], last_key, needed) }
+  after_last = last_key.first_items(max(needed, last.size))[last.size..]
+  Label { first, last, after_first: first_key[first.size..size], after_last }
+}
+
+// Whether this is the label of the keys from `start` up to `end`.
+pub spec fn is_right<S: Symbol>(keys: [List<S>], start: Int, end: Int, label: Label<S>) -> Bool {
+  opaque
+
+  is_shortest(keys, start, end, label) and is_written_on(keys[start], keys[end - 1], label)
+}
+
+// Whether the first half goes on along its key just until it doesn't end on a mark, and the last
+// along its own just until it doesn't come before the first.
+pub spec fn is_written_on<S: Symbol>(first_key: [S], last_key: [S], label: Label<S>) -> Bool {
+  opaque
+
+  (first, last) = (label.first + label.after_first, label.last + label.after_last)
+  first.is_prefix_of(first_key)
+    and last.is_prefix_of(last_key)
+    and (first.size == 0 or first == first_key or not first[first.size - 1].is_mark())
+    and first <= last
+    and (every size in label.first.size..first.size { size > 0 and first[size - 1].is_mark() })
+    and every size in label.last.size..last.size { last[..size] < first }
 }
 
 // Whether a label runs forward, and each half is as short as it can be. The last half has to tell

@@ -113,5 +113,5 @@ fn numbers_in(half: Str) -> List<Int> {
 test "a label of numbers can be read back from its text" (label: Label<Int>) {
   text = label.text_with(".")
   (first, last) = text.cut_text(" to ")
-  expect Label { first: numbers_in(first), last: numbers_in(last else first) } == label
+  expect (numbers_in(first), numbers_in(last else first)) == (label.first, label.last)
 }

@@ -134,7 +134,7 @@ pub spec fn divides<S: Symbol>(keys: [List<S>], ranges: [Range<S>], start: Int, 
 pub spec fn is_well_labeled<S: Symbol>(keys: [List<S>], range: Range<S>) -> Bool {
   opaque
 
-  is_labeled(keys, range) and labels.is_shortest(keys, range.start, range.end, range.label)
+  is_labeled(keys, range) and labels.is_right(keys, range.start, range.end, range.label)
 }
 
 pub spec fn Row.start(self) -> Int {

@@ -101,14 +101,41 @@ spec fn ends_on_mark(half: [Char]) -> Bool { half.last() is some(' ' | ',' | '.'
 
 // A written label has lost only marks. It ends on one only if it couldn't do without it.
 pub proof fn drops_just_marks(label: Label<Char>) {
+  spec whole = label.last + label.after_last
   spec last = as_written(label).last
-  claim every size in last.size + 1..label.last.size + 1 { ends_on_mark(label.last[..size]) }
-  claim if ends_on_mark(last) { last.size == 1 or last[..last.size - 1] < label.first }
+  claim every size in last.size + 1..whole.size + 1 { ends_on_mark(whole[..size]) }
+  claim if ends_on_mark(last) {
+    last.size == 1 or last[..last.size - 1] < as_written(label).first
+  }
 }
 
-pub proof fn unmarked_label_is_whole(label: Label<Char>, between: Str) {
-  require not ends_on_mark(label.last)
-  claim label.text(between) == label.text_with("", between)
+// A first half loses nothing, and is written on only while it ends on a mark. A last half is
+// written on only while it comes before that.
+pub proof fn writes_on_just_past_marks(keys: [List<Char>], range: spines.Range<Char>) {
+  require spines.is_well_labeled(keys, range)
+
+  spec first = as_written(range.label).first
+  spec last = as_written(range.label).last
+  claim first.starts_with(range.label.first)
+  claim every size in range.label.first.size..first.size { ends_on_mark(first[..size]) }
+  claim every size in range.label.last.size..last.size { last[..size] < first }
+}
+
+pub proof fn unmarked_label_is_whole(keys: [List<Char>], range: spines.Range<Char>, between: Str) {
+  require spines.is_well_labeled(keys, range)
+  require not ends_on_mark(range.label.first), not ends_on_mark(range.label.last)
+  claim range.label.text(between) == range.label.text_with("", between)
+
+  // There's nothing to write on with, and nothing to drop.
+  prove range.label.after_first.is_empty()
+  prove range.label.after_last.is_empty()
+  prove as_written(range.label).first == range.label.first
+  prove as_written(range.label).last == range.label.last
+}
+
+pub proof fn two_halves_are_not_written_on(first: List<Char>, last: List<Char>, between: Str) {
+  require not ends_on_mark(last)
+  claim Label { first, last }.text(between) == Label { first, last }.text_with("", between)
 }
 
 // Whether these are fit to write for the keys from `start` up to `end`. The first half comes after

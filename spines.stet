@@ -38,9 +38,7 @@ pub type Division<S: Symbol> {
   claim @keys.is_sorted()
   claim covers(@ranges, 0, @keys.size)
   claim every range in @ranges { is_labeled(@keys, range) }
-  claim every range in @ranges {
-    labels.is_shortest(@keys, range.start, range.end, range.label)
-  }
+  claim every range in @ranges { labels.is_right(@keys, range.start, range.end, range.label) }
 
 pub type Refusal =
   // The key at this position is less than the one before it.
@@ -218,9 +216,7 @@ fn ranges_between<S: Symbol>(
   }
 
   claim if succeeds {
-    every range in result {
-      labels.is_shortest(keys, range.start, range.end, range.label)
-    }
+    every range in result { labels.is_right(keys, range.start, range.end, range.label) }
   }
 
   claim if succeeds {
@@ -246,9 +242,7 @@ fn labeled_ranges<S: Symbol>(
   claim result.size == bounds.size - 1 and covers(result, start, end)
   claim every i, range in result { range.end - range.start == bounds[i + 1] - bounds[i] }
   claim every range in result { is_labeled(keys, range) }
-  claim every range in result {
-    labels.is_shortest(keys, range.start, range.end, range.label)
-  }
+  claim every range in result { labels.is_right(keys, range.start, range.end, range.label) }
 
   claim rank_of_ranges(result) == rank(keys[start..end], bounds)
 
@@ -260,9 +254,7 @@ fn labeled_ranges<S: Symbol>(
   })
 
   // The keys are sorted, so each label runs forward.
-  prove every range in ranges {
-    labels.is_shortest(keys, range.start, range.end, range.label)
-  } by {
+  prove every range in ranges { labels.is_right(keys, range.start, range.end, range.label) } by {
     keys_rise(keys, range.start, range.end - 1)
   }
 
