@@ -1,0 +1,44 @@
+// Times large requests at loose tolerances, where a search that tried every cut would take minutes.
+
+import spines
+
+fn require_that(is_true: Bool, what: Str) {
+  if not is_true { panic("expected that {what}") }
+}
+
+fn check_within(limit: Duration, what: Str, check: fn() -> Bool) {
+  start = Clock.monotonic()
+  require_that(check(), what)
+  taken = Clock.monotonic() - start
+  require_that(taken < limit, "{what} within {limit}, and not {taken}")
+}
+
+fn has_own_ranges(codes: [Text], count: Int, tolerance: Int) -> Bool {
+  division = spines.divide_text(codes, code => code, count, tolerance) catch _ { return false }
+  division.ranges.size == count
+    and division.ranges.all(range => codes[range.start] == codes[range.end - 1])
+}
+
+fn check_own_ranges() {
+  codes = List
+    .filled_by(20_000, n => n.zero_pad(5))
+    .flat_map(code => List.filled(if code == "10000" { 2_400 } else { 10 }, code))
+  check_within(5s, "20,000 ranges are refused", () => {
+    _ = spines.divide_text(codes, code => code, 20_000, 20) catch refusal {
+      return refusal == :too_uneven(23_617)
+    }
+
+    false
+  })
+
+  check_within(5s, "20,000 codes get a range each", () => has_own_ranges(codes, 20_000, 23_617))
+  check_within(5s, "20,000 codes get a page each", () => {
+    outline = spines.nest_text(codes, code => code, 1, 20_000) catch _ { return false }
+    outline.rows.size == 1 and outline.pages.size == 20_000
+  })
+
+  even_codes = List.filled_by(1_000_000, n => (n / 200).zero_pad(4))
+  check_within(5s, "5,000 codes get a range each", () => has_own_ranges(even_codes, 5_000, 100))
+}
+
+fn main() { check_own_ranges() }
