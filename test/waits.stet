@@ -1,5 +1,6 @@
 // Times large requests at loose tolerances, where a search that tried every cut would take minutes.
 
+import random
 import spines
 
 fn require_that(is_true: Bool, what: Str) {
@@ -41,4 +42,34 @@ fn check_own_ranges() {
   check_within(5s, "5,000 codes get a range each", () => has_own_ranges(even_codes, 5_000, 100))
 }
 
-fn main() { check_own_ranges() }
+// Whether a division, a subdivision and an outline's top row all have the same `count` ranges.
+fn all_calls_agree(names: [Text], count: Int, tolerance: Int) -> Bool {
+  {
+    top = copy spines.nest_text(names, name => name, 1, count, tolerance).top()
+    ranges = copy spines.divide_text(names, name => name, count, top.tolerance).ranges
+    var whole = spines.divide_text(names, name => name, 1)
+    whole.subdivide(0, count, top.tolerance)
+    whole.ranges == ranges and top.tabs.map(tab => tab.end) == ranges.map(range => range.end)
+  } catch _ {
+    false
+  }
+}
+
+// With nearly as many ranges as different keys there are few answers, whatever the tolerance is.
+fn check_few_answers(edit rng: random.Rng) {
+  different = 20_000 + rng.below(20_000)
+  most_copies = 1 + rng.below(20)
+  codes = List
+    .filled_by(different, n => n.zero_pad(5))
+    .flat_map(code => List.filled(2 + rng.below(most_copies), code))
+  (count, tolerance) = (different - rng.below(20), 100 * 10.pow(rng.below(4)))
+  check_within(5s, "{different} codes get {count} ranges at {tolerance}%", () => {
+    all_calls_agree(codes, count, tolerance)
+  })
+}
+
+fn main() {
+  var rng = random.new(1)
+  for _ in 0..6 { check_few_answers(edit rng) }
+  check_own_ranges()
+}
