@@ -9,15 +9,46 @@ part cuts_proof
 import ./sizes { Count, Sizes, square }
 import ./starts { Start, Starts }
 
-// `costs` has an entry for each position, from 0 to the number of items. It's what it costs to end
-// a range there, or none if no range may.
-pub data Problem { costs: [Size?], count: Count, sizes: Sizes } where count < costs.size
+pub type Problem {
+  // This has an entry for each position, from 0 to the number of items. It's what it costs to end a
+  // range there, or none if no range may.
+  pub readonly costs: [Size?],
+  pub readonly count: Count,
+  pub readonly sizes: Sizes,
+  // Position 0, and then each one at which a range may end. The search visits no others.
+  stops: List<Size>,
+} where count < costs.size
+  claim are_stops(@costs, @stops, @costs.size)
 
-// Where `count` ranges can end, and so the next one can start.
-type Row { count: Size, starts: Starts }
+pub fn Problem.new(costs: [Size?], count: Count, sizes: Sizes) -> Problem {
+  require count < costs.size
+  claim never panics
+  claim result.costs == costs and result.count == count and result.sizes == sizes
 
-// A cell of the table that the search has to reach: `count` ranges that finish at `end`.
-type Goal { count: Size, end: Size }
+  var stops: List<Size> = [0]
+  stops.reserve(costs.size)
+  for at in 1..costs.size {
+    invariant are_stops(costs, stops, at)
+
+    if costs[at] is not none { stops.push(at) }
+  }
+
+  Problem { costs, count, sizes, stops }
+}
+
+// Where `count` ranges can end, and so the next one can start. None is before `stops[first_stop]`.
+type Row { count: Size, first_stop: Size, starts: Starts }
+
+// A cell of the table that the search has to reach: `count` ranges that finish at `end`, which is
+// `stops[stop]`.
+type Goal { count: Size, end: Size, stop: Size }
+
+fn Goal.new(problem: Problem, count: Size, end: Size) -> Goal {
+  proved require cost_at(problem, end) is not none
+  claim result.count == count and result.end == end and problem.stops.get(result.stop) == end
+
+  Goal { count, end, stop: problem.stops.partition_point(at => at < end) }
+}
 
 // Returns the position at which each range starts and then the one at which the last ends, or none
 // if the problem has no solution.
@@ -42,7 +73,8 @@ pub fn cheapest_bounds(problem: Problem) -> List<Size>? {
 
   var starts = Starts(problem.sizes, 1)
   starts.add(Start { at: 0, cost: 0 })
-  bounds = try bounds_from(problem, Row { count: 0, starts }, Goal { count: problem.count, end })
+  origin = Row { count: 0, first_stop: 0, starts }
+  bounds = try bounds_from(problem, origin, Goal(problem, problem.count, end))
   proof best_steps_add_up(problem, bounds, problem.count)
   bounds
 }
@@ -77,14 +109,13 @@ fn bounds_from(problem: Problem, row: Row, goal: Goal) -> List<Size>? {
 
   middle = (row.count + goal.count) / 2
   later = try bounds_from(problem, advance(problem, row, middle, goal), goal)
-  earlier = bounds_from(problem, row, Goal { count: middle, end: later[0] }) else never
+  earlier = bounds_from(problem, row, Goal(problem, middle, later[0])) else never
   earlier + later[1..]
 }
 
 // Works out a later row, the one for `count` ranges.
 fn advance(problem: Problem, row: Row, count: Size, goal: Goal) -> Row {
   proved require row.count < count <= goal.count and is_right(problem, row, goal)
-  proved require goal.end < problem.costs.size
   claim never panics except [add_cost]
   claim result.count == count and is_right(problem, result, goal)
 
@@ -93,21 +124,23 @@ fn advance(problem: Problem, row: Row, count: Size, goal: Goal) -> Row {
   current
 }
 
-// Works out the next row, at just the positions that are in reach of both this row and the goal.
+// Works out the next row, at just the stops that are in reach of both this row and the goal.
 fn next_row(problem: Problem, row: Row, goal: Goal) -> Row {
   proved require row.count < goal.count and is_right(problem, row, goal)
-  proved require goal.end < problem.costs.size
   claim never panics except [add_cost]
   claim result.count == row.count + 1 and is_right(problem, result, goal)
 
   count = row.count + 1
-  (low, high) = next_span(problem, row, goal)
-  var starts = Starts(problem.sizes, high - low), begun: Size = 0
-  for end in low..high {
-    invariant is_right_before(problem, Row { count, starts }, goal, end)
-    invariant every start in starts.kept() { start.at < end }
-    invariant row.starts.have_begun(begun, end)
+  (first_stop, past) = next_stops(problem, row, goal)
+  var starts = Starts(problem.sizes, past - first_stop), begun: Size = 0
+  for stop in first_stop..past {
+    spec done = if stop == first_stop { -1 } else { problem.stops[stop - 1] }
 
+    invariant is_right_before(problem, Row { count, first_stop, starts }, goal, stop)
+    invariant every start in starts.kept() { start.at <= done }
+    invariant row.starts.have_begun(begun, done)
+
+    end = problem.stops[stop]
     best = row.starts.best(end, edit begun)
     proof best_is_least(problem, row, goal, end, best)
     if best is some(start) and extended(problem, start, count, end) is some(next) {
@@ -115,20 +148,22 @@ fn next_row(problem: Problem, row: Row, goal: Goal) -> Row {
     }
   }
 
-  Row { count, starts }
+  Row { count, first_stop, starts }
 }
 
-// The first position that's in reach of both this row and the goal, and the one after the last.
-fn next_span(problem: Problem, row: Row, goal: Goal) -> (Size, Size) {
+// The index of the first stop that's in reach of both this row and the goal, and of the one after
+// the last.
+fn next_stops(problem: Problem, row: Row, goal: Goal) -> (Size, Size) {
   proved require row.count < goal.count and is_right(problem, row, goal)
-  proved require goal.end < problem.costs.size
   claim never panics
-  claim result.0 <= result.1 <= goal.end + 1
-  claim every end in result.0..result.1 { leads_to(problem, row.count + 1, end, goal) }
+  claim result.0 <= result.1 <= problem.stops.size
+  claim every stop in result.0..result.1 {
+    leads_to(problem, row.count + 1, problem.stops[stop], goal)
+  }
 
-  // The positions that are left out can't be reached, or can't lead to the goal.
-  claim every end: Size {
-    if leads_to(problem, row.count + 1, end, goal) and not (result.0 <= end < result.1) {
+  // The stops that are left out can't be reached, or can't lead to the goal.
+  claim every stop, end in problem.stops {
+    if leads_to(problem, row.count + 1, end, goal) and not (result.0 <= stop < result.1) {
       least(problem, row.count + 1, end) is none
     }
   } by {
@@ -136,10 +171,17 @@ fn next_span(problem: Problem, row: Row, goal: Goal) -> (Size, Size) {
   }
 
   (nearest, furthest) = row.starts.reach() else return (0, 0)
-  left = i128(goal.count - row.count - 1)
-  low = max(goal.end - left * problem.sizes.max, nearest)
-  high = min(goal.end - left * problem.sizes.min, furthest)
-  if high < low { (0, 0) } else { (Int(low), Int(high) + 1) }
+  left = goal.count - row.count - 1
+  low = max(goal.end - i128(left) * problem.sizes.max, nearest)
+  high = min(goal.end - i128(left) * problem.sizes.min, furthest)
+
+  // Each range that's left needs a stop of its own.
+  last = goal.stop - left
+  var first = row.first_stop
+  while first <= last and problem.stops[first] < low { first += 1 }
+  var past = first
+  while past <= last and problem.stops[past] <= high { past += 1 }
+  (first, past)
 }
 
 // Adds to a start's totals the range that makes it `count` ranges, and ends at `end`.

@@ -1,7 +1,7 @@
 import random
 
 fn problem_of(costs: [Size?], count: Count, min: Size, max: Size) -> Problem {
-  Problem { costs, count, sizes: Sizes { min, max } }
+  Problem(costs, count, Sizes { min, max })
 }
 
 test "it passes over a cheap cut that would force a dear one" {

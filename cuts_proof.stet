@@ -54,23 +54,42 @@ proof fn least_from_is_met(problem: Problem, count: Int, high: Int, end: Int) {
   if end - problem.sizes.max <= high { least_from_is_met(problem, count, high - 1, end) }
 }
 
-// Whether the goal is neither too near nor too far for the ranges that are left after `count`.
+// Whether these are 0, and then the positions before `limit` at which a range may end.
+spec fn are_stops(costs: [Size?], stops: [Size], limit: Int) -> Bool {
+  stops.size >= 1
+    and stops[0] == 0
+    and limit <= costs.size
+    and (every k, at in stops {
+      at < limit and every j in 0..k { stops[j] < at }
+    })
+    and every at in 0..limit { costs[at] is none or stops.has(at) }
+}
+
+// Whether the goal is neither too near nor too far for the ranges that are left after `count`, and
+// there are enough stops for them on the way.
 spec fn leads_to(problem: Problem, count: Int, end: Int, goal: Goal) -> Bool {
-  (goal.count - count) * problem.sizes.min
-    <= goal.end - end
-    <= (goal.count - count) * problem.sizes.max
+  left = goal.count - count
+  left * problem.sizes.min <= goal.end - end <= left * problem.sizes.max
+    and 0 <= goal.stop - left < problem.stops.size
+    and end <= problem.stops[goal.stop - left]
 }
 
 // Whether a row's starts are from the table, and are as good as any that could lead to the goal.
 spec fn is_right(problem: Problem, row: Row, goal: Goal) -> Bool {
-  is_right_before(problem, row, goal, problem.costs.size)
+  problem.stops.get(goal.stop) == goal.end
+    and is_right_before(problem, row, goal, problem.stops.size)
 }
 
-// The same, for a row that has only been worked out at the positions before `limit`.
+// The same, for a row that has only been worked out at the first `limit` stops.
 spec fn is_right_before(problem: Problem, row: Row, goal: Goal, limit: Int) -> Bool {
   row.starts.sizes == problem.sizes
-    and (every start in row.starts.kept() { is_in_table(problem, row.count, start) })
-    and every at in 0..limit {
+    and row.first_stop <= limit <= problem.stops.size
+    and (every start in row.starts.kept() {
+      is_in_table(problem, row.count, start)
+        and (row.first_stop == 0 or problem.stops[row.first_stop - 1] < start.at)
+    })
+    and every stop in 0..limit {
+      at = problem.stops[stop]
       if leads_to(problem, row.count, at, goal) and least(problem, row.count, at) is some(before) {
         every end: Size {
           if problem.sizes.min <= end - at <= problem.sizes.max {

@@ -103,7 +103,7 @@ fn bounds_up_to<S: Symbol>(
   if largest < allowed.min { return none }
 
   capped = sizes.Sizes { min: allowed.min, max: min(allowed.max, largest) }
-  problem = cuts.Problem { costs, count, sizes: capped }
+  problem = cuts.Problem(costs, count, capped)
   prove every bounds: List<Size> { agrees_up_to(keys, problem, bounds, tolerance, largest) } by {
     same_problem_up_to(keys, problem, bounds, tolerance, largest)
   }

@@ -287,7 +287,7 @@ fn choose_bounds<S: Symbol>(keys: [List<S>], count: Count, tolerance: Percent) -
   if different < count { fail :too_few_keys(different) }
 
   allowed = sizes.allowed_sizes(keys.size, count, tolerance)
-  problem = cuts.Problem { costs, count, sizes: allowed }
+  problem = cuts.Problem(costs, count, allowed)
   prove every bounds: List<Size> { agrees(keys, problem, bounds, tolerance) } by {
     same_problem(keys, problem, bounds, tolerance)
   }

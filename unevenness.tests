@@ -24,5 +24,5 @@ test "it's the least tolerance at which the search for cuts succeeds" {
 
 fn has_cuts(costs: [Size?], count: Count, tolerance: Percent) -> Bool {
   allowed = sizes.allowed_sizes(costs.size - 1, count, tolerance)
-  cuts.cheapest_bounds(cuts.Problem { costs, count, sizes: allowed }) is not none
+  cuts.cheapest_bounds(cuts.Problem(costs, count, allowed)) is not none
 }
