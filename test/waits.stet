@@ -68,8 +68,28 @@ fn check_few_answers(edit rng: random.Rng) {
   })
 }
 
+// The `number`th of 900,000 words that are spread evenly from "aaaaa" to "zzzzz".
+fn word(number: Int) -> Text {
+  value = number * 26.pow(5) / 900_000
+  Text.from_chars(List.filled_by(5, at => Char('a' + u8(value / 26.pow(4 - at) % 26))))
+}
+
+fn check_blank_keys() {
+  words = List.filled(100_000, copy "") + List.filled_by(900_000, word)
+  check_within(10s, "blank keys get a page in the shortest row of 1,000 tabs", () => {
+    outline = spines.nest_text(words, text => text, 50, 1_000) catch _ { return false }
+    tabs = outline.top().tabs
+    tabs.size == 1_000
+      and outline.top().tolerance == 9_900
+      and tabs[0].opens == :page(0)
+      and tabs[0].size() == 100_000
+      and tabs[1..].sum(tab => tab.label.first.size) == 2_295
+  })
+}
+
 fn main() {
   var rng = random.new(1)
   for _ in 0..6 { check_few_answers(edit rng) }
   check_own_ranges()
+  check_blank_keys()
 }
