@@ -87,9 +87,27 @@ fn check_blank_keys() {
   })
 }
 
+// One common key loosens the top row, wherever it is. Many other words share a prefix, so that the
+// shortest prefixes of all would leave a tab too big.
+fn check_common_key(edit rng: random.Rng) {
+  letters = 4 + rng.below(23)
+  words: List<Text> = List.filled_by(400_000, n => {
+    ending = Text.from_chars(List.filled_by(10, _ => Char('a' + u8(rng.below(letters)))))
+    if n % 3 == 0 { "a b {ending}" } else { ending }
+  })
+
+  names = (words + List.filled(20_000 + rng.below(80_000), words[rng.below(words.size)])).sorted()
+  width = 2_000 + rng.below(1_000)
+  check_within(10s, "words of {letters} letters and a common key get {width} tabs", () => {
+    outline = spines.nest_text(names, name => name, 50, width) catch _ { return false }
+    outline.top().tabs.size == width and outline.top().tolerance > 1_000
+  })
+}
+
 fn main() {
   var rng = random.new(1)
   for _ in 0..6 { check_few_answers(edit rng) }
+  for _ in 0..4 { check_common_key(edit rng) }
   check_own_ranges()
   check_blank_keys()
 }
