@@ -6,8 +6,10 @@
 
 part cuts_proof
 
+import ./shortlist
 import ./sizes { Count, Sizes, square }
 import ./starts { Start, Starts }
+import ./unevenness
 
 pub type Problem {
   // This has an entry for each position, from 0 to the number of items. It's what it costs to end a
@@ -54,12 +56,55 @@ fn Goal.new(problem: Problem, count: Size, end: Size) -> Goal {
 // if the problem has no solution.
 pub fn cheapest_bounds(problem: Problem) -> List<Size>? {
   claim never panics except [add_cost, "deep recursion"]
-  claim if result is some(bounds) { is_solution(problem, bounds) }
-  claim every other: List<Size> {
-    if is_solution(problem, other) {
-      result is some(bounds) and rank(problem, bounds) <= rank(problem, other)
+  claim is_answer(problem, result)
+
+  if is_worth_shortlisting(problem) and shortlist.shortlist_for(problem) is some(list) {
+    narrowed = Problem(list.costs, problem.count, problem.sizes)
+    prove every bounds: List<Size> {
+      if is_solution(narrowed, bounds) { rank(narrowed, bounds) == rank(problem, bounds) }
+    } by {
+      same_rank(problem, narrowed, bounds, problem.count)
+    }
+
+    // The cuts that were left out cost more than the floor, so they can't match these.
+    if search(narrowed) is some(bounds) and total_cost(problem, bounds) <= list.floor {
+      return bounds
     }
   }
+
+  search(problem)
+}
+
+// A shortlist takes several passes over the positions, so it's for a table that's many times their
+// number. And it can only help if there's a solution.
+fn is_worth_shortlisting(problem: Problem) -> Bool {
+  claim never panics
+
+  (total, count) = (problem.costs.size - 1, i128(problem.count))
+  middle_row = min(total - count * problem.sizes.min, count * problem.sizes.max - total)
+  middle_row > 96 * total / problem.count
+    and unevenness.can_divide(problem.costs, problem.count, problem.sizes)
+}
+
+fn total_cost(problem: Problem, bounds: [Size]) -> Int {
+  proved require is_solution(problem, bounds)
+  claim never panics except [add_cost]
+  claim result == rank(problem, bounds).0
+
+  var total = 0
+  for i in 1..bounds.size {
+    invariant total == rank_up_to(problem, bounds, i - 1).0
+
+    total = add_cost(total, problem.costs[bounds[i]] else never)
+  }
+
+  total
+}
+
+// The same as `cheapest_bounds`, by trying every stop.
+fn search(problem: Problem) -> List<Size>? {
+  claim never panics except [add_cost, "deep recursion"]
+  claim is_answer(problem, result)
 
   end = problem.costs.size - 1
   _ = try problem.costs[end]
@@ -203,6 +248,15 @@ fn extended(problem: Problem, start: Start, count: Size, end: Size) -> Start? {
 // The one sum that isn't proved to fit, so the claims that rule out panics let this function off.
 // A total is at most the number of symbols in all the keys, and no memory holds 2^63 of those.
 pub fn add_cost(total: Int, cost: Size) -> Int { total + cost }
+
+// Whether it's a solution that no other ranks before, or is none and there are no solutions.
+pub spec fn is_answer(problem: Problem, found: List<Size>?) -> Bool {
+  (if found is some(bounds) { is_solution(problem, bounds) }) and every other: List<Size> {
+    if is_solution(problem, other) {
+      found is some(bounds) and rank(problem, bounds) <= rank(problem, other)
+    }
+  }
+}
 
 // Whether these bounds make the right number of ranges, of allowed sizes, that end where they may.
 pub spec fn is_solution(problem: Problem, bounds: [Size]) -> Bool {

@@ -89,3 +89,27 @@ test "it scores as well as the whole table does" {
 
   expect 100 < solved < 350  // Both outcomes were tried.
 }
+
+// If the floor were lower the answer would still be right, but would take a whole search.
+test "a shortlist has the best cuts, and its floor is their cost" (seed: u32) {
+  var rng = random.new(seed)
+  for _ in 0..20 {
+    total = 1 + rng.below(200)
+    count = 1 + rng.below(min(total, 40))
+    dearest = 2 + rng.below(10.pow(rng.below(5)))
+    costs = List.filled_by(total + 1, _ => Size.of(rng.below(dearest + 2) - 1))
+    problem = problem_of(costs, count, 1 + rng.below(total / count), total / count + rng.below(20))
+    bounds = search(problem) else continue
+    list = shortlist.shortlist_for(problem) else panic("a problem with a solution has a shortlist")
+    expect list.floor == total_cost(problem, bounds)
+    expect search(Problem(list.costs, count, problem.sizes)) == bounds
+  }
+}
+
+test "a large table gets the same answer with a shortlist as without" (seed: u32) {
+  var rng = random.new(seed)
+  costs = List.filled_by(400, _ => Size.of(rng.below(9) - 1)) + [some(Size(0))]
+  problem = problem_of(costs, 170 + rng.below(60), 1, 12 + rng.below(50))
+  expect is_worth_shortlisting(problem)
+  expect cheapest_bounds(problem) == search(problem)
+}

@@ -153,3 +153,13 @@ proof fn best_steps_add_up(problem: Problem, bounds: [Size], count: Int) {
 
   if count > 0 { best_steps_add_up(problem, bounds, count - 1) }
 }
+
+// Leaving other cuts out doesn't change what a solution's own cost.
+proof fn same_rank(problem: Problem, narrowed: Problem, bounds: [Size], count: Int) {
+  require is_solution(narrowed, bounds), 0 <= count < bounds.size
+  require narrowed.costs.size == problem.costs.size
+  require every at, cost in narrowed.costs { cost is none or cost == problem.costs[at] }
+  claim rank_up_to(narrowed, bounds, count) == rank_up_to(problem, bounds, count)
+
+  if count > 0 { same_rank(problem, narrowed, bounds, count - 1) }
+}

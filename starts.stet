@@ -124,14 +124,18 @@ inline fn takeover(earlier: Start, later: Start, sizes: Sizes) -> Int {
   apart = later.at - earlier.at
   behind = later.squares - earlier.squares - Int(later.drift < earlier.drift)
   per_item = if apart == 1 { behind } else { behind.floor_div(apart) }
-  crossing = ((per_item + earlier.at + later.at) >> 1) + 1
   prove every end: Size {
-    (square(end - earlier.at) - square(end - later.at) > behind) == (end >= crossing)
+    (square(end - earlier.at) - square(end - later.at) > behind)
+      == (2 * end - earlier.at - later.at > per_item)
   } by {
     squares_cross(end - earlier.at, end - later.at, behind, per_item)
   }
 
-  Int(crossing.clamp(soonest, latest))
+  // These tests are faster than clamping an i128.
+  both = earlier.at + later.at
+  if per_item < 2 * soonest - both { return soonest }
+  if per_item >= 2 * latest - both { return latest }
+  ((Int(per_item) + both) >> 1) + 1
 }
 
 proof fn squares_cross(longer: Int, shorter: Int, behind: Int, per_item: Int) {

@@ -51,7 +51,7 @@ type Stop { at: Size, fewest: Int, most: Int }
 // Takes one pass, whatever the count. From one stop to the next, `fewest` and `most` never fall,
 // and `fewest` rises by one at most. So only the first and last stops that a range could start from
 // matter, and every count between `fewest` and `most` is possible.
-fn can_divide(costs: [Size?], count: Count, allowed: Sizes) -> Bool {
+pub fn can_divide(costs: [Size?], count: Count, allowed: Sizes) -> Bool {
   claim never panics
   claim result == reaches(costs, allowed, count, costs.size - 1)
 
