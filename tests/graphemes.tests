@@ -1,5 +1,6 @@
 // How labels of graphemes are written, through the public calls.
 
+import random
 import spines { Label }
 import unicode
 
@@ -36,4 +37,44 @@ test "ranges, tabs and pages of graphemes are written alike" {
   outline = spines.nest(names, name => key_of(name), page_size: 2, width: 3, tolerance: 0)
   expect outline.top().tabs.map(tab => text_of(tab.label)) == expected
   expect outline.pages.map(page => text_of(page.label)) == expected
+}
+
+// Each character stands for the grapheme at its position, so both sort alike. Three of the
+// graphemes only start with a mark, and two only look like one.
+const stand_ins = " !'(,-./abc"
+
+const graphemes: List<Text> = [
+  " ",
+  " \u{301}",
+  "'",
+  "'\u{301}",
+  ",",
+  "-",
+  ".",
+  ".\u{20E3}",
+  "\u{A0}",
+  "’",
+  "🇦🇹",
+]
+
+fn spelled_out(text: Str) -> Text {
+  text.bytes
+    .map(byte => if stand_ins.find(byte) is some(at) { graphemes[at] } else { "|" })
+    .join("")
+}
+
+test "graphemes are written by the same rules as characters" (seed: u32) {
+  var rng = random.new(seed)
+  symbols = stand_ins.char_list()
+  names = List
+    .filled_by(60, _ => {
+      Text.from_chars(List.filled_by(rng.below(5), _ => symbols[rng.below(symbols.size)]))
+    })
+    .sorted()
+
+  count = 1 + rng.below(Set.of(names).size)
+  of_characters = spines.divide_text(names, name => name, count, 10_000)
+  of_graphemes = spines.divide(names, name => key_of(spelled_out(name)), count, 10_000)
+  expect of_graphemes.ranges.map(range => range.label.text_with("", "|"))
+    == of_characters.ranges.map(range => spelled_out(range.label.text("|")))
 }
