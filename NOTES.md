@@ -40,7 +40,7 @@ Of an outline:
 17. My request is refused only if my items are out of order, or there are none. A valid request never
     panics.
 
-Of a label of characters that's written with no separator:
+Of a label of characters or graphemes that's written with no separator:
 
 18. Each written half is a prefix of its key, and is empty only if the key is.
 19. A written label never runs backward.
@@ -62,4 +62,4 @@ Of a label of characters that's written with no separator:
 - A key that the next key starts with is shown whole, so "A to Ann" may be followed by "Anna to B".
 - The first label starts, and the last one ends, with a single symbol unless it would run backward.
 - An empty key is allowed. It comes first, and its half of a label is empty, as in " to D".
-- Labels aren't made longer to end on a whole grapheme. To get that, use graphemes as the symbols.
+- `grapheme_text` takes my word that each symbol is one grapheme, and doesn't check.

@@ -44,7 +44,8 @@ use the same key, and labels are prefixes of that key.
 | `division.subdivide(index, count, tolerance)` | Replaces one range with `count` parts, which are then `ranges[index..index + count]`. |
 | `label.first`, `label.last` | Prefixes of the range's first and last keys. |
 | `label.text(between)` | Writes "Ca to Del", or just "D" if the halves are the same. `between` is " to " unless you give one. It's only for Chars, and tidies the [marks](#marks) at the ends of the halves. |
-| `label.text_with(separator, between)` | Writes every symbol, of any type, with `separator` between them: "." writes "1.11 to 2". Use one that no symbol contains, or "" for single digits or graphemes. |
+| `label.grapheme_text(between)` | The same, for Texts that are each one [grapheme](#graphemes). Words would run together. |
+| `label.text_with(separator, between)` | Writes every symbol, of any type, with `separator` between them: "." writes "1.11 to 2". Use one that no symbol contains, or "" for single digits. |
 
 A symbol can be of any ordered type that holds no float. A NaN has no place in the order, so with
 floats a call doesn't compile. Convert them to an Int or a Decimal. If your own function is generic in
@@ -89,6 +90,28 @@ The written labels lead a reader to every item's own range, but there are two th
   a reader looks for "De Brun" in the first, and `find` gives the second.
 - A key that itself ends in a space can still give a half that does, as in "C to De | De  to E" for
   the key "De ". Nobody sees that space, so trim your keys.
+
+## Graphemes
+A label of characters may end inside what a reader sees as one, such as a flag. To prevent that, use
+graphemes as the symbols, and write the labels with `grapheme_text`:
+```stet
+import unicode
+import you/spines
+
+fn key_of(name: Str) -> List<Text> { unicode.graphemes(name).map(grapheme => copy grapheme) }
+
+fn main() {
+  names: List<Text> = ["🇫🇷 France", "Barrett, Di", "Adams, Jo", "Barr, Al"]
+  sorted = names.sorted_by(name => key_of(name))
+  tabs = spines.divide(sorted, name => key_of(name), count: 2)
+  Console.print(tabs.ranges.map(range => range.label.grapheme_text()).join(" | "))
+}
+```
+```text
+A to Barr | Barre to 🇫🇷
+```
+The rules for [marks](#marks) are the same, and a grapheme is a mark only if it's exactly one of the
+five. Sort and look up by the same key, since lists of graphemes aren't always in their texts' order.
 
 ## Refusals
 The package never quietly gives you something other than you asked for. It fails with a `Refusal`,
@@ -222,19 +245,20 @@ defines the terms.
   if there are none.
 - Each call ends, and doesn't panic except for a caller's mistake or as the next section says.
 
-These are proved of the two halves that `label.text` writes, for any range, tab or page. proved.stet
-has the claims. Putting the halves together as text is only tested.
+These are proved of the two halves that `label.text` and `label.grapheme_text` write, for any range,
+tab or page. They compare lists of symbols, and proved.stet has the claims. Putting the halves
+together as text is only tested.
 - Each half is a prefix of its key, and is empty only if the key is. The last half doesn't come before
   the first.
 - The first half comes after the keys of the earlier ranges and no others, so it leads a reader to
-  each item's own range. That counts every character, even the space that a key may end in.
+  each item's own range. That counts every symbol, even the space that a key may end in.
 - The first half has all of `label.first`, and is written on only while it ends on a mark. It still
   ends on one only if it's the whole key. The last half is written on only while it comes before the
   first.
 - The last half loses nothing but marks from its end, and keeps one there only if it would otherwise
   be empty or come before the first half. Without its marks, it may also match the next range's keys,
   as "Barr" does in "A to Barr | Barre to C".
-- If neither `label.first` nor `label.last` ends on a mark, `text` writes what `text_with("")` does.
+- If neither `label.first` nor `label.last` ends on a mark, just those are written.
 
 ## Where the proofs stop
 - They are for symbols that are Chars, bytes, Ints or Texts, and for a `key` that reads a field of
@@ -252,11 +276,12 @@ that sum and a caller's mistakes.
 - That the tolerance is 20 unless you give one.
 - Which cuts win if they're equally short and equally even.
 - That `key` is called once for each item, and that texts sorted by `<` are in order as keys.
-- How `label.text` and `label.text_with` turn two halves into text, what `size()` returns for a range,
-  a tab or a page, and the wording of a refusal.
+- How two halves are turned into text, what `size()` returns for a range, a tab or a page, and the
+  wording of a refusal.
 - That `outline.rows` has no rows besides those that the top one leads to.
 - That a caller's mistake panics.
-- That floats as symbols don't compile, and nor does `label.text` for anything but Chars.
+- That floats as symbols don't compile, and nor does `label.text` for anything but Chars, or
+  `label.grapheme_text` for anything but Texts.
 
 The tests compare short lists with models that try every set of cuts, and divide and nest 20,000
 names. test/million.stet divides a million. test/million_outline.stet nests a million, and builds an

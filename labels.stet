@@ -26,6 +26,11 @@ Char is Symbol {
   fn is_mark(self) -> Bool { self is ' ' | ',' | '.' | '-' | '\'' }
 }
 
+// A grapheme that only starts with a mark, such as a space with an accent on it, isn't one.
+Text is Symbol {
+  fn is_mark(self) -> Bool { @size == 1 and Char(self[0]).is_mark() }
+}
+
 // A type such as `Char where …` has the marks of the type beneath it.
 every wrapper of Symbol is Symbol {
   fn is_mark(self) -> Bool {
@@ -48,10 +53,27 @@ trait Character {
 
 Char is Character
 
+// A symbol that needs no separator if it's one grapheme. Only the caller knows that it isn't a
+// word.
+trait Grapheme {
+  else "For Chars, call `text`. For other symbols, call `text_with` and give it a separator."
+}
+
+Text is Grapheme
+
 // Writes "Ca to Del", or just "Q" if the two halves are the same. Where it can, it ends neither
 // half on a space, comma, period, hyphen or apostrophe: the first is written on past them, and the
 // last drops them.
 pub fn Label.text<S: Character + Symbol + Shown>(self, between: Str = " to ") -> Text {
+  claim never panics
+  claim terminates
+  claim result == as_written(self).text_with("", between)
+
+  as_written(self).text_with("", between)
+}
+
+// The same as `text`, for symbols that are each one grapheme. Words would run together.
+pub fn Label.grapheme_text<S: Grapheme + Symbol + Shown>(self, between: Str = " to ") -> Text {
   claim never panics
   claim terminates
   claim result == as_written(self).text_with("", between)

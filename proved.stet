@@ -97,10 +97,21 @@ pub fn text_is_on_page(items: [Item<Text>], at: Size, layout: Layout) -> Bool {
   page.start <= at < page.end
 }
 
-spec fn ends_on_mark(half: [Char]) -> Bool { half.last() is some(' ' | ',' | '.' | '-' | '\'') }
+// The marks are these five, as characters or as whole graphemes.
+claim every symbol: Char {
+  Symbol.is_mark(symbol) == (symbol is ' ' | ',' | '.' | '-' | '\'')
+}
+
+claim every symbol: Text {
+  Symbol.is_mark(symbol) == (symbol is " " | "," | "." | "-" | "'")
+}
+
+spec fn ends_on_mark<S: Symbol>(half: [S]) -> Bool {
+  half.last() is some(last) and Symbol.is_mark(last)
+}
 
 // A written label has lost only marks. It ends on one only if it couldn't do without it.
-pub proof fn drops_just_marks(label: Label<Char>) {
+pub proof fn drops_just_marks<S: Symbol>(label: Label<S>) {
   spec whole = label.last + label.after_last
   spec last = as_written(label).last
   claim every size in last.size + 1..whole.size + 1 { ends_on_mark(whole[..size]) }
@@ -111,7 +122,7 @@ pub proof fn drops_just_marks(label: Label<Char>) {
 
 // A first half loses nothing, and is written on only while it ends on a mark. A last half is
 // written on only while it comes before that.
-pub proof fn writes_on_just_past_marks(keys: [List<Char>], range: spines.Range<Char>) {
+pub proof fn writes_on_just_past_marks<S: Symbol>(keys: [List<S>], range: spines.Range<S>) {
   require spines.is_well_labeled(keys, range)
 
   spec first = as_written(range.label).first
@@ -121,16 +132,16 @@ pub proof fn writes_on_just_past_marks(keys: [List<Char>], range: spines.Range<C
   claim every size in range.label.last.size..last.size { last[..size] < first }
 }
 
-pub proof fn unmarked_label_is_whole(keys: [List<Char>], range: spines.Range<Char>, between: Str) {
+// A label with no mark at the end of either half is written with just those halves.
+pub proof fn unmarked_label_is_whole<S: Symbol>(keys: [List<S>], range: spines.Range<S>) {
   require spines.is_well_labeled(keys, range)
   require not ends_on_mark(range.label.first), not ends_on_mark(range.label.last)
-  claim range.label.text(between) == range.label.text_with("", between)
+  claim as_written(range.label).first == range.label.first
+  claim as_written(range.label).last == range.label.last
 
-  // There's nothing to write on with, and nothing to drop.
+  // There's nothing to write on with.
   prove range.label.after_first.is_empty()
   prove range.label.after_last.is_empty()
-  prove as_written(range.label).first == range.label.first
-  prove as_written(range.label).last == range.label.last
 }
 
 pub proof fn two_halves_are_not_written_on(first: List<Char>, last: List<Char>, between: Str) {
@@ -141,7 +152,7 @@ pub proof fn two_halves_are_not_written_on(first: List<Char>, last: List<Char>, 
 // Whether these are fit to write for the keys from `start` up to `end`. The first half comes after
 // the earlier keys and no others, so it leads a reader to this range's keys and past none. A reader
 // may overlook a mark at its end, so it has one only where its key has nothing more to show.
-spec fn suits_reader(keys: [List<Char>], start: Int, end: Int, written: Label<Char>) -> Bool {
+spec fn suits_reader<S: Symbol>(keys: [List<S>], start: Int, end: Int, written: Label<S>) -> Bool {
   0 <= start < end <= keys.size
     and keys[start].starts_with(written.first)
     and keys[end - 1].starts_with(written.last)
@@ -152,12 +163,12 @@ spec fn suits_reader(keys: [List<Char>], start: Int, end: Int, written: Label<Ch
     and every at, key in keys { start == 0 or (key < written.first) == (at < start) }
 }
 
-proof fn range_suits_reader(keys: [List<Char>], range: spines.Range<Char>) {
+proof fn range_suits_reader<S: Symbol>(keys: [List<S>], range: spines.Range<S>) {
   require keys.is_sorted(), spines.is_well_labeled(keys, range)
   claim suits_reader(keys, range.start, range.end, as_written(range.label))
 }
 
-pub proof fn ranges_suit_reader(division: spines.Division<Char>, index: Size) {
+pub proof fn ranges_suit_reader<S: Symbol>(division: spines.Division<S>, index: Size) {
   require index < division.ranges.size
 
   spec range = division.ranges[index]
@@ -166,7 +177,7 @@ pub proof fn ranges_suit_reader(division: spines.Division<Char>, index: Size) {
   range_suits_reader(division.keys, range)
 }
 
-pub proof fn pages_suit_reader(outline: spines.Outline<Char>, number: Size) {
+pub proof fn pages_suit_reader<S: Symbol>(outline: spines.Outline<S>, number: Size) {
   require number < outline.pages.size
 
   spec page = outline.pages[number]
@@ -175,13 +186,27 @@ pub proof fn pages_suit_reader(outline: spines.Outline<Char>, number: Size) {
   range_suits_reader(outline.keys, spines.page_ranges(outline.pages)[number])
 }
 
-pub proof fn tabs_suit_reader(outline: spines.Outline<Char>, row: Size, position: Size) {
+pub proof fn tabs_suit_reader<S: Symbol>(outline: spines.Outline<S>, row: Size, position: Size) {
   require row < outline.rows.size, position < outline.rows[row].tabs.size
 
   spec tab = outline.rows[row].tabs[position]
   claim suits_reader(outline.keys, tab.start, tab.end, as_written(tab.label))
 
   range_suits_reader(outline.keys, spines.tab_ranges(outline.rows[row].tabs)[position])
+}
+
+// This only has the laws of written labels proved for S.
+fn cite_written_laws<S: Symbol>(division: spines.Division<S>, outline: spines.Outline<S>) {
+  spec range = division.ranges[0]
+  proof drops_just_marks(range.label)
+  proof writes_on_just_past_marks(division.keys, range)
+  proof if not ends_on_mark(range.label.first) and not ends_on_mark(range.label.last) {
+    unmarked_label_is_whole(division.keys, range)
+  }
+
+  proof ranges_suit_reader(division, 0)
+  proof pages_suit_reader(outline, 0)
+  proof tabs_suit_reader(outline, 0, 0)
 }
 
 // A generic function's claims are proved for the types and closures that it's called with.
@@ -204,4 +229,12 @@ pub fn nest_numbers(items: [Item<List<Int>>], at: Size, layout: Layout) -> Bool 
 
 pub fn nest_words(items: [Item<List<Text>>], at: Size, layout: Layout) -> Bool {
   is_on_short_page(items, at, layout)
+}
+
+pub fn written_chars(division: spines.Division<Char>, outline: spines.Outline<Char>) {
+  cite_written_laws(division, outline)
+}
+
+pub fn written_graphemes(division: spines.Division<Text>, outline: spines.Outline<Text>) {
+  cite_written_laws(division, outline)
 }

@@ -65,4 +65,8 @@ for symbol in Int u8 Text '(Int, Int)' Price; do
   accepted "label: spines.Label<$symbol>" 'label.text_with(" ")'
 done
 
+# A caller has to say that its texts are graphemes, and can't say so of numbers.
+accepted 'label: spines.Label<Text>' 'label.grapheme_text()'
+refused 'label: spines.Label<Int>' 'label.grapheme_text()' 'unmet-trait.*text_with'
+
 exit $status

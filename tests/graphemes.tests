@@ -1,15 +1,15 @@
 // How labels of graphemes are written, through the public calls.
 
 import random
-import spines { Label }
+import spines
 import unicode
 
 fn key_of(name: Str) -> List<Text> { unicode.graphemes(name).map(grapheme => copy grapheme) }
 
-fn text_of(label: Label<Text>) -> Text { label.text_with("") }
-
 fn written(names: List<Text>, count: Int) -> List<Text> {
-  spines.divide(names, name => key_of(name), count, 0).ranges.map(range => text_of(range.label))
+  spines
+    .divide(names, name => key_of(name), count, 0).ranges
+    .map(range => range.label.grapheme_text())
 }
 
 test "labels have whole graphemes and tidy marks" {
@@ -35,8 +35,8 @@ test "ranges, tabs and pages of graphemes are written alike" {
   expect written(names, 3) == expected
 
   outline = spines.nest(names, name => key_of(name), page_size: 2, width: 3, tolerance: 0)
-  expect outline.top().tabs.map(tab => text_of(tab.label)) == expected
-  expect outline.pages.map(page => text_of(page.label)) == expected
+  expect outline.top().tabs.map(tab => tab.label.grapheme_text()) == expected
+  expect outline.pages.map(page => page.label.grapheme_text()) == expected
 }
 
 // Each character stands for the grapheme at its position, so both sort alike. Three of the
@@ -75,6 +75,6 @@ test "graphemes are written by the same rules as characters" (seed: u32) {
   count = 1 + rng.below(Set.of(names).size)
   of_characters = spines.divide_text(names, name => name, count, 10_000)
   of_graphemes = spines.divide(names, name => key_of(spelled_out(name)), count, 10_000)
-  expect of_graphemes.ranges.map(range => range.label.text_with("", "|"))
+  expect of_graphemes.ranges.map(range => range.label.grapheme_text("|"))
     == of_characters.ranges.map(range => spelled_out(range.label.text("|")))
 }
