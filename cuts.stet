@@ -116,7 +116,7 @@ fn search(problem: Problem) -> List<Size>? {
     none_is_better(problem, other, problem.count)
   }
 
-  var starts = Starts(problem.sizes, 1)
+  var starts = Starts(problem.sizes)
   starts.add(Start { at: 0, cost: 0 })
   origin = Row { count: 0, first_stop: 0, starts }
   bounds = try bounds_from(problem, origin, Goal(problem, problem.count, end))
@@ -164,20 +164,29 @@ fn advance(problem: Problem, row: Row, count: Size, goal: Goal) -> Row {
   claim never panics except [add_cost]
   claim result.count == count and is_right(problem, result, goal)
 
-  var current = next_row(problem, row, goal)
-  for _ in current.count..count { current = next_row(problem, current, goal) }
+  var current = next_row(problem, row, goal, Starts(problem.sizes))
+  var spare = Starts(problem.sizes)
+  for _ in current.count..count {
+    next = next_row(problem, current, goal, spare)
+    spare = take current.starts
+    current = next
+  }
+
   current
 }
 
-// Works out the next row, at just the stops that are in reach of both this row and the goal.
-fn next_row(problem: Problem, row: Row, goal: Goal) -> Row {
+// Works out the next row, at just the stops that are in reach of both this row and the goal. It
+// reuses the memory of `spare`, since getting more for each row slows a large search by a tenth.
+fn next_row(problem: Problem, row: Row, goal: Goal, take spare: Starts) -> Row {
+  proved require spare.sizes == problem.sizes
   proved require row.count < goal.count and is_right(problem, row, goal)
   claim never panics except [add_cost]
   claim result.count == row.count + 1 and is_right(problem, result, goal)
 
   count = row.count + 1
   (first_stop, past) = next_stops(problem, row, goal)
-  var starts = Starts(problem.sizes, past - first_stop), begun: Size = 0
+  var starts = take spare, begun: Size = 0
+  starts.reset(past - first_stop)
   for stop in first_stop..past {
     spec done = if stop == first_stop { -1 } else { problem.stops[stop - 1] }
 

@@ -83,7 +83,7 @@ fn pass(costs: [Size?], sizes: Sizes, rebate: Int) -> Pass? {
   }
 
   // The starts have no squares, so of equally cheap ones the nearest wins.
-  var starts = Starts(sizes, 1), begun: Size = 0
+  var starts = Starts(sizes), begun: Size = 0
   var totals: List<Int?> = [0], counts: List<Int> = [0]
   starts.add(Start { at: 0, cost: 0 })
   for end in 1..costs.size {

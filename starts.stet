@@ -15,12 +15,18 @@ type Turn { from: Int, start: Start }
 pub type Starts { pub readonly sizes: Sizes, turns: List<Turn> = [] }
   claim are_turns(@turns, @sizes)
 
-pub fn Starts.new(sizes: Sizes, capacity: Size) -> Starts {
+pub fn Starts.new(sizes: Sizes) -> Starts {
   claim result.sizes == sizes and result.kept().is_empty()
 
-  var turns = List<Turn>()
-  turns.reserve(capacity)
-  Starts { sizes, turns }
+  Starts { sizes }
+}
+
+// Forgets every start, and makes room for `capacity` new ones.
+pub fn Starts.reset(edit self, capacity: Size) {
+  claim @sizes == old @sizes and @kept().is_empty()
+
+  @turns.clear()
+  @turns.reserve(capacity)
 }
 
 // Adds a start that's after the others, and forgets those that it leaves no turn.

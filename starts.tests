@@ -14,7 +14,7 @@ test "each end gets its earliest best start, even if the squares don't fit an In
   step = each(1, 1 << 40)
   smallest = 1 + rng.below(5)
   sizes = Sizes { min: smallest * step, max: (smallest + rng.below(20)) * step }
-  var starts = Starts(sizes, 0), added = List<Start>(), begun: Size = 0
+  var starts = Starts(sizes), added = List<Start>(), begun: Size = 0
   for n in 6..60 {
     at = n * step
     expect starts.best(at, edit begun) == plain_best(added, sizes, at)
