@@ -30,8 +30,6 @@ pub fn Problem.new(costs: [Size?], count: Count, sizes: Sizes) -> Problem {
   var stops: List<Size> = [0]
   stops.reserve(costs.size)
   for at in 1..costs.size {
-    invariant are_stops(costs, stops, at)
-
     if costs[at] is not none { stops.push(at) }
   }
 
@@ -188,11 +186,8 @@ fn next_row(problem: Problem, row: Row, goal: Goal, take spare: Starts) -> Row {
   var starts = take spare, begun: Size = 0
   starts.reset(past - first_stop)
   for stop in first_stop..past {
-    spec done = if stop == first_stop { -1 } else { problem.stops[stop - 1] }
-
     invariant is_right_before(problem, Row { count, first_stop, starts }, goal, stop)
-    invariant every start in starts.kept() { start.at <= done }
-    invariant row.starts.have_begun(begun, done)
+    invariant every start in starts.kept() { stop > 0 and start.at <= problem.stops[stop - 1] }
 
     end = problem.stops[stop]
     best = row.starts.best(end, edit begun)

@@ -168,7 +168,6 @@ fn written_on<S: Symbol>(first: [S], last: [S], first_key: [S], last_key: [S]) -
   var size = first.size
   while 0 < size < first_key.size and first_key[size - 1].is_mark() {
     invariant first.size <= size <= first_key.size
-    invariant every shorter in first.size..size { shorter > 0 and first_key[shorter - 1].is_mark() }
 
     size += 1
   }
@@ -176,7 +175,6 @@ fn written_on<S: Symbol>(first: [S], last: [S], first_key: [S], last_key: [S]) -
   if size == first.size { return Label { first, last } }
 
   needed = forward_length(first_key[..size], last_key)
-  proof if first_key <= last_key { parting_runs_forward(first_key[..size], last_key, needed) }
   after_last = last_key.first_items(max(needed, last.size))[last.size..]
   Label { first, last, after_first: first_key[first.size..size], after_last }
 }

@@ -195,18 +195,19 @@ pub proof fn tabs_suit_reader<S: Symbol>(outline: spines.Outline<S>, row: Size, 
   range_suits_reader(outline.keys, spines.tab_ranges(outline.rows[row].tabs)[position])
 }
 
-// This only has the laws of written labels proved for S.
 fn cite_written_laws<S: Symbol>(division: spines.Division<S>, outline: spines.Outline<S>) {
   spec range = division.ranges[0]
-  proof drops_just_marks(range.label)
-  proof writes_on_just_past_marks(division.keys, range)
+
+  // Each step has its law proved for S.
   proof if not ends_on_mark(range.label.first) and not ends_on_mark(range.label.last) {
     unmarked_label_is_whole(division.keys, range)
   }
 
-  proof ranges_suit_reader(division, 0)
-  proof pages_suit_reader(outline, 0)
-  proof tabs_suit_reader(outline, 0, 0)
+  proof drops_just_marks(range.label)                    // What's dropped.
+  proof writes_on_just_past_marks(division.keys, range)  // What's added.
+  proof ranges_suit_reader(division, 0)                  // A division's labels.
+  proof pages_suit_reader(outline, 0)                    // The pages' labels.
+  proof tabs_suit_reader(outline, 0, 0)                  // The tabs' labels.
 }
 
 // A generic function's claims are proved for the types and closures that it's called with.

@@ -59,7 +59,6 @@ fn find_rebate(problem: Problem) -> Int? {
 
   var too_low = -(1 << 60), enough = 1 << 60, rebate = 1
   while too_low < rebate < enough {
-    invariant -(1 << 60) <= too_low and enough <= 1 << 60
     decreases enough - too_low
 
     count = (try pass(problem.costs, problem.sizes, rebate)).count
@@ -89,8 +88,6 @@ fn pass(costs: [Size?], sizes: Sizes, rebate: Int) -> Pass? {
   for end in 1..costs.size {
     invariant totals.size == end and counts.size == end and every count in counts { count < end }
     invariant are_floors(costs, sizes, rebate, totals)
-    invariant starts.sizes == sizes and starts.have_begun(begun, end)
-    invariant every start in starts.kept() { start.at < end }
     invariant are_offered(totals, starts)
 
     if costs[end] is some(cost) and starts.best(end, edit begun) is some(start) {

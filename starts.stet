@@ -49,7 +49,6 @@ pub inline fn Starts.add(edit self, new: Start) {
   var from = new.at + @sizes.min
   while @turns.last() is some(last) {
     invariant are_turns(@turns, @sizes) and (old @turns).starts_with(@turns)
-    invariant from == new.at + @sizes.min
     invariant every k in @turns.size..old @turns.size { (old @turns)[k].from > new.at }
     invariant every k in @turns.size..old @turns.size {
       every end: Size {
@@ -83,11 +82,7 @@ pub inline fn Starts.best(self, end: Size, edit begun: Size) -> Start? {
   claim terminates
   claim @have_begun(begun, end) and @is_best(end, result)
 
-  while begun < @turns.size and @turns[begun].from <= end {
-    invariant @have_begun(begun, end)
-
-    begun += 1
-  }
+  while begun < @turns.size and @turns[begun].from <= end { begun += 1 }
 
   prove every k, turn in @turns {
     if turn.start.reaches(@sizes, end) {
@@ -147,8 +142,6 @@ inline fn takeover(earlier: Start, later: Start, sizes: Sizes) -> Int {
 proof fn squares_cross(longer: Int, shorter: Int, behind: Int, per_item: Int) {
   require shorter < longer, per_item == behind.floor_div(longer - shorter)
   claim (square(longer) - square(shorter) > behind) == (longer + shorter > per_item)
-
-  prove square(longer) - square(shorter) == (longer - shorter) * (longer + shorter)
 }
 
 // No ranges have more squares in all than a single one would.
