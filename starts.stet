@@ -3,6 +3,8 @@
 // A longer range adds more to the squared sizes with each item. So once a later start has become
 // better than an earlier one, it stays better, and the starts take turns at being the best.
 
+part starts_proof
+
 import ./sizes { Sizes, square }
 
 // A position, and the totals of the ranges that lead up to it. The least cost is best, and then the
@@ -139,11 +141,6 @@ inline fn takeover(earlier: Start, later: Start, sizes: Sizes) -> Int {
   ((Int(per_item) + both) >> 1) + 1
 }
 
-proof fn squares_cross(longer: Int, shorter: Int, behind: Int, per_item: Int) {
-  require shorter < longer, per_item == behind.floor_div(longer - shorter)
-  claim (square(longer) - square(shorter) > behind) == (longer + shorter > per_item)
-}
-
 // No ranges have more squares in all than a single one would.
 pub spec fn Start.is_possible(self) -> Bool { 0 <= @squares <= square(@at) }
 
@@ -173,43 +170,4 @@ pub spec fn Starts.is_best(self, end: Int, found: Start?) -> Bool {
 
 pub spec fn Starts.have_begun(self, count: Int, end: Int) -> Bool {
   count == 0 or (0 < count <= @turns.size and @turns[count - 1].from <= end)
-}
-
-spec fn takes_over(earlier: Start, later: Start, sizes: Sizes, from: Int) -> Bool {
-  from >= later.at + sizes.min and every end: Size {
-    if end < from {
-      not later.reaches(sizes, end) or earlier.matches(sizes, end, later.rank(end))
-    } else {
-      not earlier.reaches(sizes, end) or later.matches(sizes, end, earlier.rank(end))
-    }
-  }
-}
-
-spec fn are_turns(turns: [Turn], sizes: Sizes) -> Bool {
-  (turns.is_empty() or turns[0].from == turns[0].start.at + sizes.min)
-    and (every turn in turns { turn.start.is_possible() })
-    and (every k in 1..turns.size {
-      takes_over(turns[k - 1].start, turns[k].start, sizes, turns[k].from)
-    })
-    and every k, turn in turns {
-      every j in 0..k {
-        turns[j].start.at < turn.start.at and turns[j].from < turn.from
-      }
-    }
-}
-
-// Each start is matched by its neighbor on the way to the one whose turn it is.
-proof fn turn_is_best(turns: [Turn], sizes: Sizes, end: Size, begun: Int, k: Int) {
-  require are_turns(turns, sizes), 0 <= k < turns.size, 0 <= begun <= turns.size
-  require begun == 0 or turns[begun - 1].from <= end
-  require begun == turns.size or end < turns[begun].from
-  require turns[k].start.reaches(sizes, end)
-  decreases (k - (begun - 1)).abs()
-  claim begun > 0 and turns[begun - 1].start.matches(sizes, end, turns[k].start.rank(end))
-
-  if k != begun - 1 {
-    nearer = if k < begun { k + 1 } else { k - 1 }
-    prove turns[nearer].start.matches(sizes, end, turns[k].start.rank(end))
-    turn_is_best(turns, sizes, end, begun, nearer)
-  }
 }
