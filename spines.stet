@@ -186,10 +186,7 @@ pub fn Division.subdivide(
   claim terminates
 
   parts = ranges_between(@keys, @ranges[index].start, @ranges[index].end, count, tolerance)
-  later = @ranges.split_off(index + 1)
-  @ranges.truncate(index)
-  @ranges.append(parts)
-  @ranges.append(later)
+  @ranges.replace_range(index, index + 1, parts)
 }
 
 fn check_sorted<S: Symbol>(keys: [List<S>]) fails Refusal {
