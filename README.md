@@ -191,19 +191,37 @@ An outline is refused only as `:unsorted(position)`, or as `:too_few_keys(0)` fo
 `page_size` below 1, a `width` below 2 or a negative `tolerance` is the caller's mistake, and panics.
 
 ## Speed
-Time grows with the number of items times the number of ranges, and is less with a tight tolerance.
-Memory grows mainly with the list, whose keys a `Division` keeps. At the default tolerance, 20,000
-keys took 2 ms for 12 ranges and 30 ms for 400. A million took 0.3 s for 12 ranges, and 5 s for 1,000.
-A very loose tolerance, as a refusal may suggest, costs about ten times the time and twice the
-memory: at 2,000%, those 1,000 ranges took 40 to 55 s.
+Time grows with the number of ranges, times the number of places where each could end. There are few
+of those if the tolerance is tight, or there are nearly as many ranges as different keys. A request
+for hundreds of ranges first rules out the cuts that no shortest answer has, so it's often quicker
+than one for fewer. Memory grows mainly with the list, whose keys a `Division` keeps.
 
-For many thousands of ranges, it is far quicker to make a few and subdivide them. But each
-`subdivide` moves all the later ranges, so halving each of 20,000 ranges took 5 s.
+These are for a million different five-letter words at the default tolerance, unless they say otherwise.
 
-Each row of an outline costs about what dividing its items would. A million keys in pages of 50 took
-0.2 s with a width of 12, and 3 s with a width of 1,000. Common keys loosen the rows, which is slower:
-0.8 s with a width of 12, and 6 s with 100. Depth has no limit, but every page and row keeps its own
-path. Keys that nest 10,000 rows deep took 2 s.
+| Request | Time |
+|-|-|
+| 20,000 names in 12 ranges, or in 400 | 1 ms, 30 ms |
+| 12, 400 or 1,000 ranges | 0.1 s, 0.7 s, 0.1 s |
+| 90 or 1,000 ranges at 2,000% | 2 s, 0.6 s |
+| 5,000 different keys, 200 times each, in 5,000 ranges at 100% | 0.1 s |
+| Halving each of 20,000 ranges, where each `subdivide` moves all the later ones | 0.4 s |
+| Pages of 50, at a width of 12 or 1,000 | 0.2 s |
+| Pages of 50 with a tenth of the keys blank, at a width of 12, 90 or 1,000 | 0.2 s, 2 s, 0.8 s |
+| Keys that nest 10,000 rows deep, where every page and row keeps its own path | 4 s and 3.4 GB |
+
+A request is still slow if it has many ranges, and a great many cuts that are equally short. That
+happens if the keys all part at the same symbol, as whole words or numbers do, or if there are tens of
+thousands of ranges. A loose tolerance makes it worse, also when an outline loosens its own.
+
+| Request | Time |
+|-|-|
+| A million different keys of one symbol, in 1,000 ranges | 2 s |
+| Those keys with a tenth blank, in pages of 50 at a width of 1,000 | 40 s |
+| 100,000 different keys of one symbol, in 66,000 ranges at 0% | 18 s |
+| The words in pages of 50, with no limit on the width | 15 s |
+| The same with a tenth of them blank | over 7 minutes |
+
+It's far quicker to use a smaller width, or to make a few ranges and subdivide them.
 
 ## What's proved
 These are proved of `divide`, `divide_text`, `divide_keys`, `find` and `subdivide`. rules.stet
@@ -280,6 +298,8 @@ that sum and a caller's mistakes.
   wording of a refusal.
 - That `outline.rows` has no rows besides those that the top one leads to.
 - That a caller's mistake panics.
+- That a range for each different key, and a wide outline of words with a common key, are quick.
+  test/waits.stet times them.
 - That floats as symbols don't compile, and nor does `label.text` for anything but Chars, or
   `label.grapheme_text` for anything but Texts.
 
