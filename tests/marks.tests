@@ -1,15 +1,8 @@
 // How labels that end on a mark are written, through the public calls.
 
 import random
-import spines { Division, Label }
-
-fn divided(names: [Text], count: Int) -> Division<Char> {
-  spines.divide_text(names, name => name, count, 0)
-}
-
-fn texts(division: Division<Char>) -> List<Text> {
-  division.ranges.map(range => range.label.text())
-}
+import spines { Label }
+import ./helpers { divided, texts }
 
 fn written(names: List<Text>, count: Int) -> List<Text> { texts(divided(names, count)) }
 

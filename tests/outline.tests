@@ -2,7 +2,7 @@
 
 import sim
 import spines { Outline, Row }
-import tasks
+import ./helpers { panics }
 
 fn list_of(words: Str) -> List<Text> { words.words().map(word => copy word) }
 
@@ -52,6 +52,14 @@ test "the number of tabs allows for the tolerance" {
 test "equal keys loosen a row's tolerance, and share a page of any size" {
   names = list_of("Ames Bell Smith Smith Smith Smith Smith Young")
   expect shown(nested(names, 2, 3, 20)) == "88%: A to B (2), S (5), Y (1)"
+}
+
+test "one common key leaves the other tabs even" {
+  names = list_of("A ".repeat(12) + "B C D E F G H I J K L M")
+  outline = spines.nest_text(names, name => name, page_size: 3, width: 5)
+  expect outline.rows.size == 1 and outline.top().tolerance == 150
+  expect outline.pages.map(page => page.label.text())
+    == ["A", "B to D", "E to G", "H to J", "K to M"]
 }
 
 test "each row has a tolerance of its own" {
@@ -118,20 +126,14 @@ test "an outline of an unsorted or empty list is refused" {
   expect nested(list_of(""), 3, 2, 20) fails :too_few_keys(0)
 }
 
-fn panics(page_size: Int, width: Int, tolerance: Int) -> Bool {
-  tasks.isolated(() => {
-    _ = nested(towns(), page_size, width, tolerance)
-  }) catch tasks.StopReport(_) {
-    return true
-  }
-
-  false
+fn nest_towns(page_size: Int, width: Int, tolerance: Int) {
+  _ = nested(towns(), page_size, width, tolerance)
 }
 
 test "a caller's mistake in asking for an outline panics" {
   sim.allow_panics(3)
-  expect not panics(page_size: 1, width: 2, tolerance: 0)
-  expect panics(page_size: 0, width: 2, tolerance: 0)
-  expect panics(page_size: 1, width: 1, tolerance: 0)
-  expect panics(page_size: 1, width: 2, tolerance: -1)
+  expect not panics(() => nest_towns(page_size: 1, width: 2, tolerance: 0))
+  expect panics(() => nest_towns(page_size: 0, width: 2, tolerance: 0))
+  expect panics(() => nest_towns(page_size: 1, width: 1, tolerance: 0))
+  expect panics(() => nest_towns(page_size: 1, width: 2, tolerance: -1))
 }

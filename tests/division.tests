@@ -1,5 +1,8 @@
+// Worked examples of divisions, through the public calls.
+
 import sim
-import tasks
+import spines { Division, Label, Range, Refusal, divide, divide_keys, divide_text }
+import ./helpers { divided, panics }
 
 fn keys_of(words: Str) -> List<List<u8>> { words.words().map(word => copy word.bytes) }
 
@@ -63,6 +66,37 @@ test "equal keys aren't separated to meet the tolerance" {
   expect summary(divide_keys(keys_of("a a a b"), 2, 50)) == ["3 a-a", "1 b-b"]
 }
 
+fn letters(text: Str) -> List<Text> { text.char_list().map(letter => "{letter}") }
+
+fn sizes(names: [Text], count: Int, tolerance: Int) -> List<Int> {
+  divided(names, count, tolerance).ranges.map(range => range.size())
+}
+
+test "one common key leaves the other ranges and parts even" {
+  names = letters("AAAAAAAAAAAABCDEFGHIJKLM")
+  even: List<Text> = ["A", "B to D", "E to G", "H to J", "K to M"]
+  expect divided(names, 5, 0) fails :too_uneven(150)
+  expect divided(names, 5, 150).ranges.map(range => range.label.text()) == even
+
+  var division = divided(names, 1, 0)
+  division.subdivide(0, 5, 150)
+  expect division.ranges.map(range => range.label.text()) == even
+}
+
+test "a common key at the end leaves the earlier ranges even" {
+  expect sizes(letters("ABCDEFGHIJKLMMMMMMMMMMMM"), 5, 150) == [3, 3, 3, 3, 12]
+}
+
+test "thousands of blank keys leave the other ranges even" {
+  others = List.filled_by(14_000, n => "{Char.of(u32(0x4E00 + n)) else panic("it's a character")}")
+  found = sizes(List.filled(6_000, copy "") + others, 12, 260)
+  expect found[0] == 6_000 and found[1..].all(size => size is 1_272 | 1_273)
+}
+
+test "of equally even sizes, the cuts nearest to perfectly even ones win" {
+  expect sizes(letters("ABCDEFG"), 3, 0) == [2, 3, 2]
+}
+
 test "a crowded range gives way to its parts" {
   var division = divide_keys(keys_of(towns), 2, 25)
   division.subdivide(0, 3, 20)
@@ -97,7 +131,7 @@ fn two_runs(first_size: Size) -> List<Text> {
 }
 
 test "the tolerance is 20 unless one is given" {
-  expect default_tolerance == 20
+  expect spines.default_tolerance == 20
 
   (within, beyond) = (two_runs(120), two_runs(121))
   expect divide_text(within, word => word, 2).ranges[0].size() == 120
@@ -151,22 +185,16 @@ test "each item is asked for its key once" {
   expect asked == [3, 5, 8, 1, 2]
 }
 
-// Divides the towns in two, and then subdivides one range.
-fn panics(index: Int, count: Int, tolerance: Int) -> Bool {
-  tasks.isolated(() => {
-    var division = divide_keys(keys_of(towns), 2, 0)
-    division.subdivide(index, count, tolerance)
-  }) catch tasks.StopReport(_) {
-    return true
-  }
-
-  false
+fn subdivide_towns(index: Int, count: Int, tolerance: Int) {
+  var division = divide_keys(keys_of(towns), 2, 0)
+  division.subdivide(index, count, tolerance)
 }
 
 test "a caller's mistake panics" {
   sim.allow_panics(3)
-  expect not panics(index: 1, count: 1, tolerance: 0)
-  expect panics(index: each(-1, 2), count: 1, tolerance: 0)
-  expect panics(index: 1, count: 0, tolerance: 0)
-  expect panics(index: 1, count: 1, tolerance: -1)
+  no_such_range = each(-1, 2)
+  expect not panics(() => subdivide_towns(index: 1, count: 1, tolerance: 0))
+  expect panics(() => subdivide_towns(index: no_such_range, count: 1, tolerance: 0))
+  expect panics(() => subdivide_towns(index: 1, count: 0, tolerance: 0))
+  expect panics(() => subdivide_towns(index: 1, count: 1, tolerance: -1))
 }
