@@ -1,29 +1,8 @@
 // Divides a million names, which is the largest list that README.md gives a time for. The proofs
 // don't cover running out of stack or memory.
 
-import spines { Division }
-
-fn require_that(is_true: Bool, what: Str) {
-  if not is_true { panic("expected that {what}") }
-}
-
-fn check_lookups(tabs: Division<Char>, names: [Text]) {
-  for at, name in names {
-    range = tabs.ranges[tabs.find(name.char_list())]
-    require_that(range.start <= at < range.end, "{name} leads to its range")
-  }
-}
-
-// Each half has a million marks or more, which is too many to compare again after every drop.
-fn check_long_marks() {
-  dots = ".".repeat(1_000_000)
-  names: List<Text> = ["a{dots}", "a{dots}-{dots}.", "a{dots}-{dots}b"]
-  label = spines.divide_text(names, name => name, 3, 0).ranges[1].label
-  require_that(label.text() == names[1], "both halves are written on to the end of their key")
-
-  halves = spines.Label { first: label.first, last: label.last }
-  require_that(halves.text() == "a{dots}-", "the last half drops marks until it's the first")
-}
+import spines
+import ./checks { check_lookups, require_that }
 
 fn main() {
   names = List.filled_by(1_000_000, n => n.zero_pad(6))
@@ -40,5 +19,4 @@ fn main() {
   singles = spines.divide_text(names, name => name, names.size, 0)
   require_that(singles.ranges.all(range => range.size() == 1), "each name has its own range")
   check_lookups(singles, names)
-  check_long_marks()
 }

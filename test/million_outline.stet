@@ -1,11 +1,9 @@
-// Builds the largest and deepest outlines that README.md gives a time for. The proofs don't cover
-// running out of stack or memory.
+// Nests a million names, and builds an outline that's 4,999 rows deep. That's half as deep as the
+// one that README.md times, which takes 3.4 GB. The proofs don't cover running out of stack or
+// memory.
 
 import spines { Outline }
-
-fn require_that(is_true: Bool, what: Str) {
-  if not is_true { panic("expected that {what}") }
-}
+import ./checks { require_that }
 
 // Every key leads to its page, no page or row is too big, and the pages have every item.
 fn check(outline: Outline<Char>, page_size: Int, width: Int) {

@@ -2,10 +2,7 @@
 
 import random
 import spines
-
-fn require_that(is_true: Bool, what: Str) {
-  if not is_true { panic("expected that {what}") }
-}
+import ./checks { require_that }
 
 fn check_within(limit: Duration, what: Str, check: fn() -> Bool) {
   start = Clock.monotonic()

@@ -1,7 +1,8 @@
 // The spec's own case, at its full size.
 
 import random
-import spines { Division }
+import spines
+import /test/checks { check_lookups }
 
 const syllables: List<Text> = [
   "a", "an", "ber", "ca", "cal", "del", "der", "ma", "mar", "o", "s", "son",
@@ -16,13 +17,6 @@ fn directory(size: Size) -> List<Text> {
   })
 
   names.sorted()
-}
-
-fn check_lookups(tabs: Division<Char>, names: [Text]) {
-  for at, name in names {
-    range = tabs.ranges[tabs.find(name.char_list())]
-    expect range.start <= at < range.end
-  }
 }
 
 test "twenty thousand names get a dozen tabs, and then each tab is subdivided" {
