@@ -2,9 +2,11 @@
 
 import sim
 import spines { Division, Label, Range, Refusal, divide, divide_keys, divide_text }
-import ./helpers { divided, panics }
+import ./helpers { divided, panics, texts }
 
 fn keys_of(words: Str) -> List<List<u8>> { words.words().map(word => copy word.bytes) }
+
+fn letters(text: Str) -> List<Text> { text.char_list().map(letter => "{letter}") }
 
 // Each range's size and label, as in "2 A-B".
 fn summary(division: Division<u8>) -> List<Text> {
@@ -28,6 +30,15 @@ test "any key has a range" {
   expect found == [0, 0, 0, 0, 1, 1, 2, 2]
 }
 
+test "blank keys come first, and have an empty half of a label" {
+  names: List<Text> = ["", "", "Al", "Dan"]
+  expect texts(divided(names, 1)) == [" to D"]
+
+  division = divided(names, 2)
+  expect texts(division) == ["", "A to D"]
+  expect ["", "#1", "Al"].map(key => division.find(key.char_list())) == [0, 0, 1]
+}
+
 data Book { title: Text, shelf_mark: List<Int> }
 
 test "items can be of any type, and so can symbols" {
@@ -46,8 +57,15 @@ test "items can be of any type, and so can symbols" {
 
 test "ranges of numbers are told apart by what their labels say" {
   keys: List<List<Int>> = [[1, 10], [1, 11], [1, 12], [11, 0], [11, 1], [11, 2]]
-  texts = divide_keys(keys, 6, 0).ranges.map(range => range.label.text_with("."))
-  expect texts == ["1 to 1.10", "1.11", "1.12", "11 to 11.0", "11.1", "11.2"]
+  written = divide_keys(keys, 6, 0).ranges.map(range => range.label.text_with("."))
+  expect written == ["1 to 1.10", "1.11", "1.12", "11 to 11.0", "11.1", "11.2"]
+}
+
+test "words can be the symbols" {
+  subjects: List<Text> = ["Art", "Law", "Law - Europe", "Music"]
+  division = divide(subjects, subject => subject.words().map(word => copy word), 2, 0)
+  expect division.ranges.map(range => range.label.text_with(" "))
+    == ["Art to Law", "Law - to Music"]
 }
 
 test "keys that are out of order are refused" {
@@ -66,7 +84,10 @@ test "equal keys aren't separated to meet the tolerance" {
   expect summary(divide_keys(keys_of("a a a b"), 2, 50)) == ["3 a-a", "1 b-b"]
 }
 
-fn letters(text: Str) -> List<Text> { text.char_list().map(letter => "{letter}") }
+test "disorder is refused before too few keys, and those before too little tolerance" {
+  expect divided(letters("ba"), 5) fails :unsorted(1)
+  expect divided(letters("aaab"), 3) fails :too_few_keys(2)
+}
 
 fn sizes(names: [Text], count: Int, tolerance: Int) -> List<Int> {
   divided(names, count, tolerance).ranges.map(range => range.size())
@@ -76,11 +97,11 @@ test "one common key leaves the other ranges and parts even" {
   names = letters("AAAAAAAAAAAABCDEFGHIJKLM")
   even: List<Text> = ["A", "B to D", "E to G", "H to J", "K to M"]
   expect divided(names, 5, 0) fails :too_uneven(150)
-  expect divided(names, 5, 150).ranges.map(range => range.label.text()) == even
+  expect texts(divided(names, 5, 150)) == even
 
   var division = divided(names, 1, 0)
   division.subdivide(0, 5, 150)
-  expect division.ranges.map(range => range.label.text()) == even
+  expect texts(division) == even
 }
 
 test "a common key at the end leaves the earlier ranges even" {
@@ -97,11 +118,35 @@ test "of equally even sizes, the cuts nearest to perfectly even ones win" {
   expect sizes(letters("ABCDEFG"), 3, 0) == [2, 3, 2]
 }
 
+test "of cuts that tie in every way, the earlier ones win" {
+  expect sizes(letters("ABC"), 2, 0) == [1, 2]
+  expect sizes(letters("ABCDE"), 2, 0) == [2, 3]
+  expect sizes(letters("ABCDEF"), 4, 0) == [1, 2, 1, 2]
+}
+
+test "hundreds of ranges are even at a loose tolerance, if that's as short" {
+  division = divided(List.filled_by(1_000, n => n.zero_pad(3)), 200, 200)
+  expect division.ranges.all(range => range.size() == 5)
+  expect texts(division)[..3] == ["0 to 004", "005 to 009", "01 to 014"]
+  expect texts(division)[199] == "995 to 999"
+}
+
 test "a crowded range gives way to its parts" {
   var division = divide_keys(keys_of(towns), 2, 25)
   division.subdivide(0, 3, 20)
   expect summary(division) == ["2 A-B", "1 C-Cad", "2 Cal-Cam", "3 D-D"]
   expect division.find("Camden") == 2 and division.find("Derby") == 3
+}
+
+test "one part leaves a range as it was, and more get labels of their own" {
+  var division = divided(["Cole", "De", "De Luca", "De Mille", "Dean", "Evans"], 3)
+  before = copy division.ranges
+  division.subdivide(1, 1, 0)
+  expect division.ranges == before
+
+  division.subdivide(1, 2, 0)
+  expect texts(division) == ["C to De", "De L", "De M", "Dea to E"]
+  expect ["De Brun", "De Mille"].map(key => division.find(key.char_list())) == [1, 2]
 }
 
 test "a range of equal keys can't be subdivided" {
@@ -120,7 +165,7 @@ test "a refusal says what went wrong" {
 test "labels of text are made of whole characters" {
   names: List<Text> = ["Åberg", "Åkesson", "Ånger", "Öberg", "李", "李娜"]
   division = divide_text(names, name => name, 3, 0)
-  expect division.ranges.map(range => range.label.text()) == ["Å to Åk", "Ån to Ö", "李"]
+  expect texts(division) == ["Å to Åk", "Ån to Ö", "李"]
   expect division.ranges[1].label.text("–") == "Ån–Ö"
   expect names.map(name => division.find(name.char_list())) == [0, 0, 1, 1, 2, 2]
 }
@@ -162,9 +207,9 @@ test "the whole of a long key counts" {
   }
 }
 
-test "any texts that are sorted by < can each have a range" (texts: List<Text>) {
+test "any texts that are sorted by < can each have a range" (drawn: List<Text>) {
   // In UTF-16's order, the last two of these would be the other way around.
-  var names = (texts + ["", " A", "a ", "\u{FF5E}", "\u{1F600}"]).sorted()
+  var names = (drawn + ["", " A", "a ", "\u{FF5E}", "\u{1F600}"]).sorted()
   names.dedup()
   division = divide_text(names, name => name, names.size, 0)
   for at, name in names { expect division.find(name.char_list()) == at }

@@ -1,4 +1,4 @@
-// How labels of graphemes are written, through the public calls.
+// Keys whose symbols are graphemes, and how their labels are written, through the public calls.
 
 import random
 import spines
@@ -17,6 +17,13 @@ test "labels have whole graphemes and tidy marks" {
     == ["🇦🇹 to 🇨🇦", "🇩🇪 to 🇫🇷"]
   expect written(["Adams, Jo", "Barr, Al", "Barrett, Di", "Cole, Ed"], 2)
     == ["A to Barr", "Barre to C"]
+}
+
+test "any key of graphemes has a range" {
+  names: List<Text> = ["🇦🇹 Austria", "🇨🇦 Canada", "🇩🇪 Germany", "🇫🇷 France"]
+  division = spines.divide(names, name => key_of(name), 2, 0)
+  others = ["🇨🇭 Switzerland", "Zambia", "🇩🇰 Denmark"]
+  expect others.map(name => division.find(key_of(name))) == [0, 0, 1]
 }
 
 test "a first half of graphemes is written on past its marks" {

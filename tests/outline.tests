@@ -121,6 +121,16 @@ test "equal keys lead to the page that they share" {
   expect outline.find("Smith".char_list()) == 1 and outline.pages[1].path == [1, 0]
 }
 
+test "whole numbers can be the symbols" {
+  keys: List<List<Int>> = [[-2, 5], [-1], [1, 9], [1, 10], [2], [10]]
+  outline = spines.nest_keys(keys, page_size: 2, width: 2, tolerance: 0)
+  expect outline.top().tabs.map(tab => tab.label.text_with(".")) == ["-2 to 1.9", "1.10 to 10"]
+  expect outline.pages.map(page => page.label.text_with("."))
+    == ["-2", "-1 to 1.9", "1.10", "2 to 10"]
+  expect outline.pages.map(page => page.path) == [[0, 0], [0, 1], [1, 0], [1, 1]]
+  expect outline.find([0]) == 1 and outline.find([1, 11]) == 2
+}
+
 test "an outline of an unsorted or empty list is refused" {
   expect nested(list_of("Bath Acton"), 3, 2, 20) fails :unsorted(1)
   expect nested(list_of(""), 3, 2, 20) fails :too_few_keys(0)
