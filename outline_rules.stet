@@ -90,10 +90,6 @@ pub spec fn is_best_row<S: Symbol>(
     }
 }
 
-pub spec fn stay_within(bounds: [Size], largest: Int) -> Bool {
-  every i in 1..bounds.size { bounds[i] - bounds[i - 1] <= largest }
-}
-
 // Whether these are the ranges and the tolerance of the row for the keys from `start` up to `end`.
 pub spec fn is_settled<S: Symbol>(
   keys: [List<S>],

@@ -37,8 +37,8 @@ fn plan_row<S: Symbol>(
   tolerance = unevenness.loosened(costs, count, layout.tolerance)
 
   // Sparing a click beats sparing a letter.
-  bounds = bounds_up_to(own, costs, count, tolerance, layout.page_size)
-    else bounds_up_to(own, costs, count, tolerance, own.size)
+  bounds = best_bounds(own, costs, count, tolerance, layout.page_size)
+    else best_bounds(own, costs, count, tolerance, own.size)
     else never
   ranges = labeled_ranges(keys, start, end, bounds)
   prove is_right_count(own, count, layout)
@@ -47,16 +47,6 @@ fn plan_row<S: Symbol>(
     == every range in ranges { range.end - range.start <= layout.page_size }
   prove is_best_row(own, ranges, count, tolerance, layout)
   Plan { ranges, tolerance }
-}
-
-// What `cut_costs` would give for just the keys from `start` up to `end`.
-fn costs_between(all_costs: [Size?], start: Size, end: Size) -> List<Size?> {
-  require start < end < all_costs.size
-
-  var costs = copy all_costs[start..end + 1]
-  costs[0] = none
-  costs[end - start] = 0
-  costs
 }
 
 // The number of tabs for `total` items that have this many different keys.
@@ -76,37 +66,4 @@ fn tab_count(total: Size, different: Size, layout: Layout) -> Count {
   }
 
   most
-}
-
-// The best cuts that are within the tolerance, and give no tab more than `largest` items.
-fn bounds_up_to<S: Symbol>(
-  keys: [List<S>],
-  costs: [Size?],
-  count: Count,
-  tolerance: Percent,
-  largest: Int,
-) -> List<Size>? {
-  require count <= keys.size
-  proved require are_costs(keys, costs)
-  claim never panics except [cuts.add_cost, "deep recursion"]
-  claim if result is some(bounds) {
-    is_allowed(keys, bounds, count, tolerance) and stay_within(bounds, largest)
-  }
-
-  claim every other: List<Size> {
-    if is_allowed(keys, other, count, tolerance) and stay_within(other, largest) {
-      result is some(bounds) and rank(keys, bounds) <= rank(keys, other)
-    }
-  }
-
-  allowed = sizes.allowed_sizes(keys.size, count, tolerance)
-  if largest < allowed.min { return none }
-
-  capped = sizes.Sizes { min: allowed.min, max: min(allowed.max, largest) }
-  problem = cuts.Problem(costs, count, capped)
-  prove every bounds: List<Size> { agrees_up_to(keys, problem, bounds, tolerance, largest) } by {
-    same_problem_up_to(keys, problem, bounds, tolerance, largest)
-  }
-
-  cuts.cheapest_bounds(problem)
 }

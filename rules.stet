@@ -67,6 +67,10 @@ pub spec fn is_allowed<S: Symbol>(
     }
 }
 
+pub spec fn stay_within(bounds: [Size], largest: Int) -> Bool {
+  every i in 1..bounds.size { bounds[i] - bounds[i - 1] <= largest }
+}
+
 // The total length of the distinguishing prefixes at the cuts. Each is what the keys on either side
 // of its cut have in common, and one symbol more.
 pub spec fn total_length<S: Symbol>(keys: [List<S>], bounds: [Size]) -> Int {

@@ -5,7 +5,7 @@
 
 pub module
 
-part outline, outline_proof, outline_rules, rows, rules, spines_proof
+part bounds, outline, outline_proof, outline_rules, rows, rules, spines_proof
 
 import ./cuts
 import ./labels
@@ -222,7 +222,7 @@ fn ranges_between<S: Symbol>(
     is_impossible(keys[start..end], count, tolerance)
   }
 
-  bounds = choose_bounds(keys[start..end], count, tolerance)
+  bounds = bounds_or_refusal(keys[start..end], count, tolerance)
   labeled_ranges(keys, start, end, bounds)
 }
 
@@ -260,7 +260,8 @@ fn labeled_ranges<S: Symbol>(
   ranges
 }
 
-fn choose_bounds<S: Symbol>(keys: [List<S>], count: Count, tolerance: Percent) -> List<Size>
+// The best cuts for a division, or else the refusal that says why there are none.
+fn bounds_or_refusal<S: Symbol>(keys: [List<S>], count: Count, tolerance: Percent) -> List<Size>
     fails Refusal {
   claim if fails refusal { explains(refusal, keys, count) }
   claim never panics except [cuts.add_cost, "deep recursion"]
@@ -283,28 +284,7 @@ fn choose_bounds<S: Symbol>(keys: [List<S>], count: Count, tolerance: Percent) -
 
   if different < count { fail :too_few_keys(different) }
 
-  allowed = sizes.allowed_sizes(keys.size, count, tolerance)
-  problem = cuts.Problem(costs, count, allowed)
-  prove every bounds: List<Size> { agrees(keys, problem, bounds, tolerance) } by {
-    same_problem(keys, problem, bounds, tolerance)
-  }
-
   proof same_tolerances(keys, costs, count)
-  cuts.cheapest_bounds(problem) else fail :too_uneven(unevenness.least_needed(costs, count))
-}
-
-fn cut_costs<S: Symbol>(keys: [List<S>]) -> List<Size?> {
-  claim are_costs(keys, result)
-
-  List.filled_by(keys.size + 1, at => cut_cost(keys, at))
-}
-
-// The length of the distinguishing prefix for a range that ends at this position, or none if no
-// range may end there.
-fn cut_cost<S: Equal>(keys: [List<S>], at: Size) -> Size? {
-  require at <= keys.size
-
-  if at == 0 { return none }
-  if at == keys.size { return 0 }
-  if keys[at - 1] == keys[at] { none } else { labels.parting_length(keys[at - 1], keys[at]) }
+  best_bounds(keys, costs, count, tolerance, keys.size)
+    else fail :too_uneven(unevenness.least_needed(costs, count))
 }

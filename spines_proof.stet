@@ -1,4 +1,4 @@
-// The lemmas behind the claims in spines.stet.
+// The lemmas behind the claims in spines.stet and bounds.stet.
 
 part of spines
 
@@ -144,15 +144,17 @@ proof fn each_range_has_an_end<S: Symbol>(
   }
 }
 
-// Whether the search and the rules say the same of these bounds.
+// Whether the search and the rules say the same of these bounds, when sizes stop at `largest`.
 spec fn agrees<S: Symbol>(
   keys: [List<S>],
   problem: cuts.Problem,
   bounds: [Size],
   tolerance: Percent,
+  largest: Int,
 ) -> Bool {
   is_solution = cuts.is_solution(problem, bounds)
-  is_solution == is_allowed(keys, bounds, problem.count, tolerance)
+  is_solution
+      == (is_allowed(keys, bounds, problem.count, tolerance) and stay_within(bounds, largest))
     and (not is_solution or cuts.rank(problem, bounds) == rank(keys, bounds))
 }
 
@@ -161,14 +163,15 @@ proof fn same_problem<S: Symbol>(
   problem: cuts.Problem,
   bounds: [Size],
   tolerance: Percent,
+  largest: Int,
 ) {
   require are_costs(keys, problem.costs)
   require every size in 0..keys.size + 1 {
     (problem.sizes.min <= size <= problem.sizes.max)
-      == sizes.is_within(size, keys.size, problem.count, tolerance)
+      == (sizes.is_within(size, keys.size, problem.count, tolerance) and size <= largest)
   }
 
-  claim agrees(keys, problem, bounds, tolerance)
+  claim agrees(keys, problem, bounds, tolerance, largest)
 
   if cuts.is_solution(problem, bounds) { same_costs(keys, problem, bounds, problem.count) }
 }
