@@ -141,7 +141,9 @@ pub fn label_of<S: Symbol>(keys: [List<S>], start: Size, end: Size) -> Label<S> 
       and result.first.size == keys[start - 1].common_prefix(keys[start]).size + 1
   }
 
-  claim if keys[start] <= keys[end - 1] { is_right(keys, start, end, result) }
+  claim if keys[start] <= keys[end - 1] {
+    is_shortest(keys, start, end, result) and is_written_on(keys[start], keys[end - 1], result)
+  }
 
   (first_key, last_key) = (keys[start], keys[end - 1])
   from_previous = if start == 0 { 1 } else { parting_length(keys[start - 1], first_key) }
@@ -179,11 +181,13 @@ fn written_on<S: Symbol>(first: [S], last: [S], first_key: [S], last_key: [S]) -
   Label { first, last, after_first: first_key[first.size..size], after_last }
 }
 
-// Whether this is the label of the keys from `start` up to `end`.
-pub spec fn is_right<S: Symbol>(keys: [List<S>], start: Int, end: Int, label: Label<S>) -> Bool {
-  opaque
-
-  is_shortest(keys, start, end, label) and is_written_on(keys[start], keys[end - 1], label)
+// Whether a label's halves are prefixes of its range's first and last keys, and its first half
+// comes after the key before the range. That's all that a lookup needs.
+pub spec fn locates<S: Symbol>(keys: [List<S>], start: Int, end: Int, label: Label<S>) -> Bool {
+  0 <= start < end <= keys.size
+    and keys[start].starts_with(label.first)
+    and keys[end - 1].starts_with(label.last)
+    and (start == 0 or keys[start - 1] < label.first)
 }
 
 // Whether the first half goes on along its key just until it doesn't end on a mark, and the last
@@ -203,6 +207,8 @@ pub spec fn is_written_on<S: Symbol>(first_key: [S], last_key: [S], label: Label
 // Whether a label runs forward, and each half is as short as it can be. The last half has to tell
 // its key from the next one without coming before the first half.
 pub spec fn is_shortest<S: Symbol>(keys: [List<S>], start: Int, end: Int, label: Label<S>) -> Bool {
+  opaque
+
   0 <= start < end <= keys.size
     and label.first <= label.last
     and (label.first == keys[start] or tells_from(keys, start - 1, label.first))

@@ -194,7 +194,7 @@ fn outline_of<S: Symbol>(take keys: List<List<S>>, layout: Layout) -> Outline<S>
 
     Range { start, end, label } = draft.ranges[draft.row.tabs.size]
     path = draft.row.path + [draft.row.tabs.size]
-    prove is_labeled(keys, draft.ranges[draft.row.tabs.size])
+    prove has_right_label(keys, draft.ranges[draft.row.tabs.size])
     proof equal_between(keys, start, end)
     if end - start <= layout.page_size or keys[start] == keys[end - 1] {
       pages.push(Page { start, end, label, path })

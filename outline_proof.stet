@@ -76,7 +76,7 @@ spec fn prefix_at<S: Symbol>(keys: [List<S>], at: Int) -> [S] {
 
 // A label's first half depends only on where its range starts, so it's the same in every row.
 proof fn label_starts_with_prefix<S: Symbol>(keys: [List<S>], range: Range<S>) {
-  require is_well_labeled(keys, range), range.start > 0
+  require has_right_label(keys, range), range.start > 0
   claim range.label.first == prefix_at(keys, range.start)
 }
 

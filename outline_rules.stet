@@ -122,17 +122,6 @@ pub spec fn page_ranges<S: Copy + Owned>(pages: [Page<S>]) -> [Range<S>] {
   pages.map(page => Range { start: page.start, end: page.end, label: page.label })
 }
 
-// Whether the ranges run from `start` to `end`, and have the labels that a division's would.
-pub spec fn divides<S: Symbol>(keys: [List<S>], ranges: [Range<S>], start: Int, end: Int) -> Bool {
-  covers(ranges, start, end) and every range in ranges { is_well_labeled(keys, range) }
-}
-
-pub spec fn is_well_labeled<S: Symbol>(keys: [List<S>], range: Range<S>) -> Bool {
-  opaque
-
-  is_labeled(keys, range) and labels.is_right(keys, range.start, range.end, range.label)
-}
-
 pub spec fn Row.start(self) -> Int {
   if @tabs.is_empty() { 0 } else { @tabs[0].start }
 }

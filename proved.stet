@@ -123,7 +123,7 @@ pub proof fn drops_just_marks<S: Symbol>(label: Label<S>) {
 // A first half loses nothing, and is written on only while it ends on a mark. A last half is
 // written on only while it comes before that.
 pub proof fn writes_on_just_past_marks<S: Symbol>(keys: [List<S>], range: spines.Range<S>) {
-  require spines.is_well_labeled(keys, range)
+  require spines.has_right_label(keys, range)
 
   spec first = as_written(range.label).first
   spec last = as_written(range.label).last
@@ -134,7 +134,7 @@ pub proof fn writes_on_just_past_marks<S: Symbol>(keys: [List<S>], range: spines
 
 // A label with no mark at the end of either half is written with just those halves.
 pub proof fn unmarked_label_is_whole<S: Symbol>(keys: [List<S>], range: spines.Range<S>) {
-  require spines.is_well_labeled(keys, range)
+  require spines.has_right_label(keys, range)
   require not ends_on_mark(range.label.first), not ends_on_mark(range.label.last)
   claim as_written(range.label).first == range.label.first
   claim as_written(range.label).last == range.label.last
@@ -164,7 +164,7 @@ spec fn suits_reader<S: Symbol>(keys: [List<S>], start: Int, end: Int, written: 
 }
 
 proof fn range_suits_reader<S: Symbol>(keys: [List<S>], range: spines.Range<S>) {
-  require keys.is_sorted(), spines.is_well_labeled(keys, range)
+  require keys.is_sorted(), spines.has_right_label(keys, range)
   claim suits_reader(keys, range.start, range.end, as_written(range.label))
 }
 

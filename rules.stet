@@ -30,6 +30,21 @@ pub proof fn equal_keys_stay_together<S: Symbol>(division: Division<S>, a: Size,
 
 pub spec fn holds<S: Owned>(range: Range<S>, at: Int) -> Bool { range.start <= at < range.end }
 
+// Whether the ranges run from `start` to `end`, and each has the right label. It's said of a
+// division's ranges, a row's tabs and an outline's pages alike.
+pub spec fn divides<S: Symbol>(keys: [List<S>], ranges: [Range<S>], start: Int, end: Int) -> Bool {
+  covers(ranges, start, end) and every range in ranges { has_right_label(keys, range) }
+}
+
+pub spec fn has_right_label<S: Symbol>(keys: [List<S>], range: Range<S>) -> Bool {
+  opaque
+
+  Range { start, end, label } = range
+  labels.locates(keys, start, end, label)
+    and labels.is_shortest(keys, start, end, label)
+    and labels.is_written_on(keys[start], keys[end - 1], label)
+}
+
 // Whether the ranges run from `start` to `end` with no gap or overlap, and none of them is empty.
 pub spec fn covers<S: Owned>(ranges: [Range<S>], start: Int, end: Int) -> Bool {
   ranges.size >= 1
@@ -37,15 +52,6 @@ pub spec fn covers<S: Owned>(ranges: [Range<S>], start: Int, end: Int) -> Bool {
     and ranges[ranges.size - 1].end == end
     and (every range in ranges { start <= range.start < range.end <= end })
     and every i in 1..ranges.size { ranges[i - 1].end == ranges[i].start }
-}
-
-// Whether a label's halves are prefixes of its range's first and last keys, and its first half
-// comes after the key before the range.
-pub spec fn is_labeled<S: Symbol>(keys: [List<S>], range: Range<S>) -> Bool {
-  range.start < range.end <= keys.size
-    and keys[range.start].starts_with(range.label.first)
-    and keys[range.end - 1].starts_with(range.label.last)
-    and (range.start == 0 or keys[range.start - 1] < range.label.first)
 }
 
 // Whether `bounds`, which has each range's start and then the last one's end, divides the keys into

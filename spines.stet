@@ -36,9 +36,7 @@ pub type Division<S: Symbol> {
   pub readonly ranges: List<Range<S>>,
 }
   claim @keys.is_sorted()
-  claim covers(@ranges, 0, @keys.size)
-  claim every range in @ranges { is_labeled(@keys, range) }
-  claim every range in @ranges { labels.is_right(@keys, range.start, range.end, range.label) }
+  claim divides(@keys, @ranges, 0, @keys.size)
 
 pub type Refusal =
   // The key at this position is less than the one before it.
@@ -207,15 +205,7 @@ fn ranges_between<S: Symbol>(
   proved require keys.is_sorted() and is_boundary(keys, start)
   claim if fails refusal { explains(refusal, keys[start..end], count) }
   claim never panics except [cuts.add_cost, "deep recursion"]
-  claim if succeeds { result.size == count and covers(result, start, end) }
-  claim if succeeds {
-    every range in result { is_labeled(keys, range) }
-  }
-
-  claim if succeeds {
-    every range in result { labels.is_right(keys, range.start, range.end, range.label) }
-  }
-
+  claim if succeeds { result.size == count and divides(keys, result, start, end) }
   claim if succeeds {
     is_best(keys[start..end], result, count, tolerance)
   } else {
@@ -236,11 +226,8 @@ fn labeled_ranges<S: Symbol>(
   proved require start <= end <= keys.size and keys.is_sorted() and is_boundary(keys, start)
   proved require are_bounds(keys[start..end], bounds)
   claim never panics
-  claim result.size == bounds.size - 1 and covers(result, start, end)
+  claim result.size == bounds.size - 1 and divides(keys, result, start, end)
   claim every i, range in result { range.end - range.start == bounds[i + 1] - bounds[i] }
-  claim every range in result { is_labeled(keys, range) }
-  claim every range in result { labels.is_right(keys, range.start, range.end, range.label) }
-
   claim rank_of_ranges(result) == rank(keys[start..end], bounds)
 
   count = bounds.size - 1
@@ -251,7 +238,7 @@ fn labeled_ranges<S: Symbol>(
   })
 
   // The keys are sorted, so each label runs forward.
-  prove every range in ranges { labels.is_right(keys, range.start, range.end, range.label) } by {
+  prove every range in ranges { has_right_label(keys, range) } by {
     keys_rise(keys, range.start, range.end - 1)
   }
 

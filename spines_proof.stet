@@ -48,7 +48,7 @@ proof fn reaches_label<S: Symbol>(division: Division<S>, index: Int, at: Int, ot
 
   (keys, ranges) = (division.keys, division.ranges)
   start = ranges[other].start
-  prove is_labeled(keys, ranges[other])
+  prove has_right_label(keys, ranges[other])
   if other <= index { keys_rise(keys, start, at) } else { keys_rise(keys, at, start - 1) }
 }
 
@@ -82,7 +82,7 @@ proof fn labels_split_keys<S: Symbol>(division: Division<S>) {
     }
   } by {
     (keys, range) = (division.keys, division.ranges[index])
-    prove is_labeled(keys, range)
+    prove has_right_label(keys, range)
     if at < range.start {
       keys_rise(keys, at, range.start - 1)
     } else {
@@ -103,7 +103,7 @@ proof fn stays_with<S: Symbol>(division: Division<S>, index: Int, inside: Size, 
     keys_rise(keys, other, range.start - 1)
     keys_rise(keys, range.start, inside)
   } else if other >= range.end {
-    prove is_labeled(keys, division.ranges[index + 1])
+    prove has_right_label(keys, division.ranges[index + 1])
     keys_rise(keys, inside, range.end - 1)
     keys_rise(keys, range.end, other)
   }
