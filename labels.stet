@@ -1,6 +1,8 @@
 // The label of a range of sorted keys, and the prefixes that it is made of.
 
-part labels_proof
+part label_text, labels_proof
+
+import ./symbols { Symbol }
 
 // Names a range by a prefix of its first key and a prefix of its last, as in "Ca to Del".
 pub data Label<S: Owned> {
@@ -10,75 +12,6 @@ pub data Label<S: Owned> {
   // on a mark.
   after_first: List<S> = [],
   after_last: List<S> = [],
-}
-
-// What keys are made of. Every ordered type is one unless it holds a float, since a NaN has no
-// place in the order. That's what `Key` is for: floats are the only types that are Ordered and not
-// Key.
-pub trait Symbol: Ordered + Key + Copy + Owned reads {
-  // Whether it would look like a typing mistake at the end of a label.
-  is_mark(self) -> Bool uses nothing
-    claim never panics
-    claim terminates
-}
-
-Char is Symbol {
-  fn is_mark(self) -> Bool { self is ' ' | ',' | '.' | '-' | '\'' }
-}
-
-// A grapheme that only starts with a mark, such as a space with an accent on it, isn't one.
-Text is Symbol {
-  fn is_mark(self) -> Bool { @size == 1 and Char(self[0]).is_mark() }
-}
-
-// A type such as `Char where …` has the marks of the type beneath it.
-every wrapper of Symbol is Symbol {
-  fn is_mark(self) -> Bool {
-    for part in Self {
-      if self[part].is_mark() { return true }
-    }
-
-    false
-  }
-}
-
-every other type is Symbol {
-  fn is_mark(self) -> Bool { false }
-}
-
-// A symbol that needs no separator. Any other could run into the next, as in [1, 11] and [11, 1].
-trait Character {
-  else "For symbols that aren't Chars, call `text_with` and give it a separator."
-}
-
-Char is Character
-
-// A symbol that needs no separator if it's one grapheme. Only the caller knows that it isn't a
-// word.
-trait Grapheme {
-  else "For Chars, call `text`. For other symbols, call `text_with` and give it a separator."
-}
-
-Text is Grapheme
-
-// Writes "Ca to Del", or just "Q" if the two halves are the same. Where it can, it ends neither
-// half on a space, comma, period, hyphen or apostrophe: the first is written on past them, and the
-// last drops them.
-pub fn Label.text<S: Character + Symbol + Shown>(self, between: Str = " to ") -> Text {
-  claim never panics
-  claim terminates
-  claim result == as_written(self).text_with("", between)
-
-  as_written(self).text_with("", between)
-}
-
-// The same as `text`, for symbols that are each one grapheme. Words would run together.
-pub fn Label.grapheme_text<S: Grapheme + Symbol + Shown>(self, between: Str = " to ") -> Text {
-  claim never panics
-  claim terminates
-  claim result == as_written(self).text_with("", between)
-
-  as_written(self).text_with("", between)
 }
 
 // The halves that `text` writes. The first never drops a mark, which may be all that tells it from
@@ -105,22 +38,6 @@ pub fn as_written<S: Symbol>(label: Label<S>) -> Label<S> {
   while size > least and last[size - 1].is_mark() { size -= 1 }
   last.truncate(size)
   Label { first, last }
-}
-
-// Writes every symbol, of any type, with `separator` between those of each half, as in "1.11 to 2".
-pub fn Label.text_with<S: Shown + Equal + Owned>(
-  self,
-  separator: Str,
-  between: Str = " to ",
-) -> Text {
-  claim never panics
-
-  first = text_of(@first, separator)
-  if @first == @last { first } else { "{first}{between}{text_of(@last, separator)}" }
-}
-
-fn text_of<S: Shown>(symbols: [S], separator: Str) -> Text {
-  symbols.map(symbol => "{symbol}").join(separator)
 }
 
 // The position, counting from 1, of the first symbol at which two keys part.

@@ -10,6 +10,7 @@ part bounds, outline, outline_proof, outline_rules, rows, rules, spines_proof
 import ./cuts
 import ./labels
 import ./sizes
+import ./symbols
 import ./unevenness
 
 pub type Count = sizes.Count
@@ -17,7 +18,7 @@ pub type Percent = sizes.Percent
 pub type PageSize = Int where it >= 1
 pub type Width = Int where it >= 2
 pub type Label<S: Owned> = labels.Label<S>
-pub trait Symbol = labels.Symbol
+pub trait Symbol = symbols.Symbol
 
 pub const default_tolerance: Percent = 20
 
