@@ -23,18 +23,18 @@ Text is Grapheme
 pub fn Label.text<S: Character + Symbol + Shown>(self, between: Str = " to ") -> Text {
   claim never panics
   claim terminates
-  claim result == as_written(self).text_with("", between)
+  claim result == shown_halves(self).text_with("", between)
 
-  as_written(self).text_with("", between)
+  shown_halves(self).text_with("", between)
 }
 
 // The same as `text`, for symbols that are each one grapheme. Words would run together.
 pub fn Label.grapheme_text<S: Grapheme + Symbol + Shown>(self, between: Str = " to ") -> Text {
   claim never panics
   claim terminates
-  claim result == as_written(self).text_with("", between)
+  claim result == shown_halves(self).text_with("", between)
 
-  as_written(self).text_with("", between)
+  shown_halves(self).text_with("", between)
 }
 
 // Writes every symbol, of any type, with `separator` between those of each half, as in "1.11 to 2".

@@ -1,7 +1,7 @@
 // This file is only here for its proofs, and the package's users can't import it.
 
 import ./cuts
-import ./labels { as_written }
+import ./labels { shown_halves }
 import ./spines { Count, Label, Layout, Percent, Symbol }
 
 pub data Request { count: Count, tolerance: Percent }
@@ -113,10 +113,10 @@ spec fn ends_on_mark<S: Symbol>(half: [S]) -> Bool {
 // A written label has lost only marks. It ends on one only if it couldn't do without it.
 pub proof fn drops_just_marks<S: Symbol>(label: Label<S>) {
   spec whole = label.last + label.after_last
-  spec last = as_written(label).last
+  spec last = shown_halves(label).last
   claim every size in last.size + 1..whole.size + 1 { ends_on_mark(whole[..size]) }
   claim if ends_on_mark(last) {
-    last.size == 1 or last[..last.size - 1] < as_written(label).first
+    last.size == 1 or last[..last.size - 1] < shown_halves(label).first
   }
 }
 
@@ -125,8 +125,8 @@ pub proof fn drops_just_marks<S: Symbol>(label: Label<S>) {
 pub proof fn writes_on_just_past_marks<S: Symbol>(keys: [List<S>], range: spines.Range<S>) {
   require spines.has_right_label(keys, range)
 
-  spec first = as_written(range.label).first
-  spec last = as_written(range.label).last
+  spec first = shown_halves(range.label).first
+  spec last = shown_halves(range.label).last
   claim first.starts_with(range.label.first)
   claim every size in range.label.first.size..first.size { ends_on_mark(first[..size]) }
   claim every size in range.label.last.size..last.size { last[..size] < first }
@@ -136,8 +136,8 @@ pub proof fn writes_on_just_past_marks<S: Symbol>(keys: [List<S>], range: spines
 pub proof fn unmarked_label_is_whole<S: Symbol>(keys: [List<S>], range: spines.Range<S>) {
   require spines.has_right_label(keys, range)
   require not ends_on_mark(range.label.first), not ends_on_mark(range.label.last)
-  claim as_written(range.label).first == range.label.first
-  claim as_written(range.label).last == range.label.last
+  claim shown_halves(range.label).first == range.label.first
+  claim shown_halves(range.label).last == range.label.last
 
   // There's nothing to write on with.
   prove range.label.after_first.is_empty()
@@ -165,14 +165,14 @@ spec fn suits_reader<S: Symbol>(keys: [List<S>], start: Int, end: Int, written: 
 
 proof fn range_suits_reader<S: Symbol>(keys: [List<S>], range: spines.Range<S>) {
   require keys.is_sorted(), spines.has_right_label(keys, range)
-  claim suits_reader(keys, range.start, range.end, as_written(range.label))
+  claim suits_reader(keys, range.start, range.end, shown_halves(range.label))
 }
 
 pub proof fn ranges_suit_reader<S: Symbol>(division: spines.Division<S>, index: Size) {
   require index < division.ranges.size
 
   spec range = division.ranges[index]
-  claim suits_reader(division.keys, range.start, range.end, as_written(range.label))
+  claim suits_reader(division.keys, range.start, range.end, shown_halves(range.label))
 
   range_suits_reader(division.keys, range)
 }
@@ -181,7 +181,7 @@ pub proof fn pages_suit_reader<S: Symbol>(outline: spines.Outline<S>, number: Si
   require number < outline.pages.size
 
   spec page = outline.pages[number]
-  claim suits_reader(outline.keys, page.start, page.end, as_written(page.label))
+  claim suits_reader(outline.keys, page.start, page.end, shown_halves(page.label))
 
   range_suits_reader(outline.keys, spines.page_ranges(outline.pages)[number])
 }
@@ -190,7 +190,7 @@ pub proof fn tabs_suit_reader<S: Symbol>(outline: spines.Outline<S>, row: Size, 
   require row < outline.rows.size, position < outline.rows[row].tabs.size
 
   spec tab = outline.rows[row].tabs[position]
-  claim suits_reader(outline.keys, tab.start, tab.end, as_written(tab.label))
+  claim suits_reader(outline.keys, tab.start, tab.end, shown_halves(tab.label))
 
   range_suits_reader(outline.keys, spines.tab_ranges(outline.rows[row].tabs)[position])
 }
