@@ -281,7 +281,7 @@ together as text is only tested.
 ## Where the proofs stop
 - They are for symbols that are Chars, bytes, Ints or Texts, and for a `key` that reads a field of
   the item. Other types and keys run the same code. Your own `key` may of course panic.
-- One sum is only checked at run time: the prefixes' total length, in `cuts.add_cost`. It would take
+- One sum is only checked at run time: the prefixes' total length, in `problems.add_cost`. It would take
   keys with 2^63 symbols in all to overflow it.
 - They don't cover running out of memory or stack, or how long a call takes. The one recursion
   halves the number of ranges at each level.

@@ -40,7 +40,7 @@ fn best_bounds<S: Symbol>(
 ) -> List<Size>? {
   require count <= keys.size
   proved require are_costs(keys, costs)
-  claim never panics except [cuts.add_cost, "deep recursion"]
+  claim never panics except [problems.add_cost, "deep recursion"]
   claim if result is some(bounds) {
     is_allowed(keys, bounds, count, tolerance) and stay_within(bounds, largest)
   }
@@ -55,7 +55,7 @@ fn best_bounds<S: Symbol>(
   if largest < allowed.min { return none }
 
   capped = sizes.Sizes { min: allowed.min, max: min(allowed.max, largest) }
-  problem = cuts.Problem(costs, count, capped)
+  problem = problems.Problem(costs, count, capped)
   prove every bounds: List<Size> { agrees(keys, problem, bounds, tolerance, largest) } by {
     same_problem(keys, problem, bounds, tolerance, largest)
   }

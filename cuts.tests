@@ -1,4 +1,5 @@
 import random
+import ./sizes { Count, Sizes }
 
 fn problem_of(costs: [Size?], count: Count, min: Size, max: Size) -> Problem {
   Problem(costs, count, Sizes { min, max })
@@ -15,17 +16,6 @@ test "of equally cheap cuts, it takes the most even" {
 
 test "there is no answer if the only cut of the right size is forbidden" {
   expect cheapest_bounds(problem_of([none, 1, none, 1, 0], 2, 2, 2)) is none
-}
-
-test "a score that has drifted too far for an Int still counts its cost" {
-  costs: List<Size?> = List.filled(13, some(1))
-  before = Start { at: 1, cost: 7, squares: 1, drift: Int.max_value() - 1 }
-  expect extended(problem_of(costs, 3, 1, 12), before, 2, 11)
-    == Start { at: 11, cost: 8, squares: 101, drift: Int.max_value() }
-}
-
-test "costs add up as far as an Int goes" {
-  expect add_cost(Int.max_value() - (1 << 56), 1 << 56) == Int.max_value()
 }
 
 // The cost, the squared sizes and the drift.
@@ -99,10 +89,10 @@ test "a shortlist has the best cuts, and its floor is their cost" (seed: u32) {
     dearest = 2 + rng.below(10.pow(rng.below(5)))
     costs = List.filled_by(total + 1, _ => Size.of(rng.below(dearest + 2) - 1))
     problem = problem_of(costs, count, 1 + rng.below(total / count), total / count + rng.below(20))
-    bounds = search(problem) else continue
+    bounds = search.try_every_stop(problem) else continue
     list = shortlist.shortlist_for(problem) else panic("a problem with a solution has a shortlist")
     expect list.floor == total_cost(problem, bounds)
-    expect search(Problem(list.costs, count, problem.sizes)) == bounds
+    expect search.try_every_stop(Problem(list.costs, count, problem.sizes)) == bounds
   }
 }
 
@@ -111,5 +101,5 @@ test "a large table gets the same answer with a shortlist as without" (seed: u32
   costs = List.filled_by(400, _ => Size.of(rng.below(9) - 1)) + [some(Size(0))]
   problem = problem_of(costs, 170 + rng.below(60), 1, 12 + rng.below(50))
   expect is_worth_shortlisting(problem)
-  expect cheapest_bounds(problem) == search(problem)
+  expect cheapest_bounds(problem) == search.try_every_stop(problem)
 }

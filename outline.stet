@@ -58,7 +58,7 @@ pub fn nest<Item, S: Symbol>(
   }
 
   claim if fails refusal { rules_out_outline(refusal, keys) }
-  claim never panics except [cuts.add_cost, "deep recursion"]
+  claim never panics except [problems.add_cost, "deep recursion"]
   claim terminates
 
   nest_keys(items.map(key), page_size, width, tolerance)
@@ -78,7 +78,7 @@ pub fn nest_text<Item>(
   }
 
   claim if fails refusal { rules_out_outline(refusal, keys) }
-  claim never panics except [cuts.add_cost, "deep recursion"]
+  claim never panics except [problems.add_cost, "deep recursion"]
   claim terminates
 
   nest(items, item => key(item).char_list(), page_size, width, tolerance)
@@ -96,7 +96,7 @@ pub fn nest_keys<S: Symbol>(
   }
 
   claim if fails refusal { rules_out_outline(refusal, old keys) }
-  claim never panics except [cuts.add_cost, "deep recursion"]
+  claim never panics except [problems.add_cost, "deep recursion"]
   claim terminates
 
   check_sorted(keys)
@@ -154,7 +154,7 @@ fn Draft.add_tab<S: Copy + Owned>(edit self, opens: Target) {
 fn outline_of<S: Symbol>(take keys: List<List<S>>, layout: Layout) -> Outline<S> {
   proved require keys.is_sorted() and keys.size > 0
   claim is_outline_of(result, old keys, layout)
-  claim never panics except [cuts.add_cost, "deep recursion"]
+  claim never panics except [problems.add_cost, "deep recursion"]
   claim terminates
 
   costs = cut_costs(keys)

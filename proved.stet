@@ -1,7 +1,7 @@
 // This file is only here for its proofs, and the package's users can't import it.
 
-import ./cuts
 import ./labels { shown_halves }
+import ./problems
 import ./spines { Count, Label, Layout, Percent, Symbol }
 
 pub data Request { count: Count, tolerance: Percent }
@@ -13,7 +13,7 @@ pub data Item<Key: Owned> { id: Int, key: Key }
 // Nothing on the way panics, so the calls can't `require` more than is tested here.
 fn is_found<S: Symbol>(items: [Item<List<S>>], session: Session) -> Bool {
   claim result
-  claim never panics except [cuts.add_cost, "deep recursion"]
+  claim never panics except [problems.add_cost, "deep recursion"]
 
   Session { at, first, subdivisions } = session
   if at >= items.size { return true }
@@ -42,7 +42,7 @@ fn find_any<S: Symbol>(division: spines.Division<S>, key: [S]) -> Size {
 // The same for a key that's text, which is looked up by its characters.
 pub fn text_is_found(items: [Item<Text>], at: Size, request: Request) -> Bool {
   claim result
-  claim never panics except [cuts.add_cost, "deep recursion"]
+  claim never panics except [problems.add_cost, "deep recursion"]
 
   if at >= items.size { return true }
   Request { count, tolerance } = request
@@ -56,7 +56,7 @@ pub fn text_is_found(items: [Item<Text>], at: Size, request: Request) -> Bool {
 // is short unless all its keys are equal, and no row is too wide.
 fn is_on_short_page<S: Symbol>(items: [Item<List<S>>], at: Size, layout: Layout) -> Bool {
   claim result
-  claim never panics except [cuts.add_cost, "deep recursion"]
+  claim never panics except [problems.add_cost, "deep recursion"]
 
   if at >= items.size { return true }
   Layout { page_size, width, tolerance } = layout
@@ -84,7 +84,7 @@ fn find_any_page<S: Symbol>(outline: spines.Outline<S>, key: [S]) -> Size {
 // The same lookup for a key that's text.
 pub fn text_is_on_page(items: [Item<Text>], at: Size, layout: Layout) -> Bool {
   claim result
-  claim never panics except [cuts.add_cost, "deep recursion"]
+  claim never panics except [problems.add_cost, "deep recursion"]
 
   if at >= items.size { return true }
   Layout { page_size, width, tolerance } = layout

@@ -20,7 +20,7 @@ fn plan_row<S: Symbol>(
   require start < end <= keys.size
   proved require keys.is_sorted() and is_boundary(keys, start)
   proved require are_costs(keys, all_costs)
-  claim never panics except [cuts.add_cost, "deep recursion"]
+  claim never panics except [problems.add_cost, "deep recursion"]
   claim divides(keys, result.ranges, start, end)
   claim is_settled(keys, start, end, result.ranges, result.tolerance, layout)
   claim result.ranges.size <= layout.width

@@ -8,7 +8,7 @@
 
 part shortlist_proof
 
-import ./cuts { Problem }
+import ./problems { Problem }
 import ./sizes { Sizes }
 import ./starts { Start, Starts }
 
@@ -40,7 +40,7 @@ pub fn shortlist_for(problem: Problem) -> Shortlist? {
 
   floor = least + i128(rebate) * problem.count
   prove every bounds: List<Size> {
-    if cuts.is_solution(problem, bounds) and cuts.rank(problem, bounds).0 <= floor {
+    if problems.is_solution(problem, bounds) and problems.rank(problem, bounds).0 <= floor {
       every i in 1..bounds.size { kept[bounds[i]] is not none }
     }
   } by {
@@ -111,7 +111,7 @@ pub spec fn is_shortlist(problem: Problem, list: Shortlist) -> Bool {
   list.costs.size == problem.costs.size
     and (every at, cost in list.costs { cost is none or cost == problem.costs[at] })
     and every bounds: List<Size> {
-      if cuts.is_solution(problem, bounds) and cuts.rank(problem, bounds).0 <= list.floor {
+      if problems.is_solution(problem, bounds) and problems.rank(problem, bounds).0 <= list.floor {
         every i in 1..bounds.size { list.costs[bounds[i]] is not none }
       }
     }

@@ -30,9 +30,9 @@ spec fn are_offered(totals: [Int?], starts: Starts) -> Bool {
 proof fn floor_before(problem: Problem, rebate: Int, totals: [Int?], bounds: [Size], count: Int) {
   require totals.size == problem.costs.size
   require are_floors(problem.costs, problem.sizes, rebate, totals)
-  require cuts.is_solution(problem, bounds), 0 <= count <= problem.count
+  require problems.is_solution(problem, bounds), 0 <= count <= problem.count
   claim totals[bounds[count]] is some(total)
-    and total <= cuts.rank_up_to(problem, bounds, count).0 - rebate * count
+    and total <= problems.rank_up_to(problem, bounds, count).0 - rebate * count
 
   if count > 0 { floor_before(problem, rebate, totals, bounds, count - 1) }
 }
@@ -41,12 +41,12 @@ proof fn floor_before(problem: Problem, rebate: Int, totals: [Int?], bounds: [Si
 proof fn floor_after(problem: Problem, rebate: Int, totals: [Int?], bounds: [Size], count: Int) {
   require totals.size == problem.costs.size
   require are_floors(problem.costs.reversed(), problem.sizes, rebate, totals)
-  require cuts.is_solution(problem, bounds), 1 <= count <= problem.count
+  require problems.is_solution(problem, bounds), 1 <= count <= problem.count
   decreases problem.count - count
   claim totals[problem.costs.size - 1 - bounds[count]] is some(total)
     and total
-      <= cuts.rank_up_to(problem, bounds, problem.count - 1).0
-        - cuts.rank_up_to(problem, bounds, count - 1).0
+      <= problems.rank_up_to(problem, bounds, problem.count - 1).0
+        - problems.rank_up_to(problem, bounds, count - 1).0
         - rebate * (problem.count - count)
 
   if count < problem.count { floor_after(problem, rebate, totals, bounds, count + 1) }

@@ -9,6 +9,7 @@ part bounds, outline, outline_proof, outline_rules, rows, rules, spines_proof
 
 import ./cuts
 import ./labels
+import ./problems
 import ./sizes
 import ./symbols
 import ./unevenness
@@ -75,7 +76,7 @@ pub fn divide<Item, S: Symbol>(
   }
 
   claim if fails refusal { explains(refusal, keys, count) }
-  claim never panics except [cuts.add_cost, "deep recursion"]
+  claim never panics except [problems.add_cost, "deep recursion"]
   claim terminates
 
   divide_keys(items.map(key), count, tolerance)
@@ -97,7 +98,7 @@ pub fn divide_text<Item>(
   }
 
   claim if fails refusal { explains(refusal, keys, count) }
-  claim never panics except [cuts.add_cost, "deep recursion"]
+  claim never panics except [problems.add_cost, "deep recursion"]
   claim terminates
 
   divide(items, item => key(item).char_list(), count, tolerance)
@@ -118,7 +119,7 @@ pub fn divide_keys<S: Symbol>(
   }
 
   claim if fails refusal { explains(refusal, old keys, count) }
-  claim never panics except [cuts.add_cost, "deep recursion"]
+  claim never panics except [problems.add_cost, "deep recursion"]
   claim terminates
 
   check_sorted(keys)
@@ -181,7 +182,7 @@ pub fn Division.subdivide(
   }
 
   claim if fails refusal { explains(refusal, own_keys, count) }
-  claim never panics except [cuts.add_cost, "deep recursion"]
+  claim never panics except [problems.add_cost, "deep recursion"]
   claim terminates
 
   parts = ranges_between(@keys, @ranges[index].start, @ranges[index].end, count, tolerance)
@@ -205,7 +206,7 @@ fn ranges_between<S: Symbol>(
   require start <= end <= keys.size
   proved require keys.is_sorted() and is_boundary(keys, start)
   claim if fails refusal { explains(refusal, keys[start..end], count) }
-  claim never panics except [cuts.add_cost, "deep recursion"]
+  claim never panics except [problems.add_cost, "deep recursion"]
   claim if succeeds { result.size == count and divides(keys, result, start, end) }
   claim if succeeds {
     is_best(keys[start..end], result, count, tolerance)
@@ -252,7 +253,7 @@ fn labeled_ranges<S: Symbol>(
 fn bounds_or_refusal<S: Symbol>(keys: [List<S>], count: Count, tolerance: Percent) -> List<Size>
     fails Refusal {
   claim if fails refusal { explains(refusal, keys, count) }
-  claim never panics except [cuts.add_cost, "deep recursion"]
+  claim never panics except [problems.add_cost, "deep recursion"]
   proved require keys.is_sorted()
   claim if succeeds { is_allowed(keys, result, count, tolerance) }
   claim every other: List<Size> {

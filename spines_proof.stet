@@ -147,20 +147,20 @@ proof fn each_range_has_an_end<S: Symbol>(
 // Whether the search and the rules say the same of these bounds, when sizes stop at `largest`.
 spec fn agrees<S: Symbol>(
   keys: [List<S>],
-  problem: cuts.Problem,
+  problem: problems.Problem,
   bounds: [Size],
   tolerance: Percent,
   largest: Int,
 ) -> Bool {
-  is_solution = cuts.is_solution(problem, bounds)
+  is_solution = problems.is_solution(problem, bounds)
   is_solution
       == (is_allowed(keys, bounds, problem.count, tolerance) and stay_within(bounds, largest))
-    and (not is_solution or cuts.rank(problem, bounds) == rank(keys, bounds))
+    and (not is_solution or problems.rank(problem, bounds) == rank(keys, bounds))
 }
 
 proof fn same_problem<S: Symbol>(
   keys: [List<S>],
-  problem: cuts.Problem,
+  problem: problems.Problem,
   bounds: [Size],
   tolerance: Percent,
   largest: Int,
@@ -173,14 +173,21 @@ proof fn same_problem<S: Symbol>(
 
   claim agrees(keys, problem, bounds, tolerance, largest)
 
-  if cuts.is_solution(problem, bounds) { same_costs(keys, problem, bounds, problem.count) }
+  if problems.is_solution(problem, bounds) { same_costs(keys, problem, bounds, problem.count) }
 }
 
-proof fn same_costs<S: Symbol>(keys: [List<S>], problem: cuts.Problem, bounds: [Size], done: Int) {
-  require are_costs(keys, problem.costs), cuts.is_solution(problem, bounds), 0 <= done < bounds.size
-  claim cuts.rank_up_to(problem, bounds, done).0
+proof fn same_costs<S: Symbol>(
+  keys: [List<S>],
+  problem: problems.Problem,
+  bounds: [Size],
+  done: Int,
+) {
+  require are_costs(keys, problem.costs),
+    problems.is_solution(problem, bounds),
+    0 <= done < bounds.size
+  claim problems.rank_up_to(problem, bounds, done).0
     == range_list(1, done + 1).sum(i => prefix_length(keys, bounds[i]))
-  claim cuts.rank_up_to(problem, bounds, done).1
+  claim problems.rank_up_to(problem, bounds, done).1
     == range_list(1, done + 1).sum(i => sizes.square(bounds[i] - bounds[i - 1]))
 
   if done > 0 { same_costs(keys, problem, bounds, done - 1) }

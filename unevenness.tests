@@ -1,5 +1,6 @@
 import random
 import ./cuts
+import ./problems
 
 test "it's the least tolerance at which the search for cuts succeeds" {
   var rng = random.new(3), uneven = 0
@@ -24,5 +25,5 @@ test "it's the least tolerance at which the search for cuts succeeds" {
 
 fn has_cuts(costs: [Size?], count: Count, tolerance: Percent) -> Bool {
   allowed = sizes.allowed_sizes(costs.size - 1, count, tolerance)
-  cuts.cheapest_bounds(cuts.Problem(costs, count, allowed)) is not none
+  cuts.cheapest_bounds(problems.Problem(costs, count, allowed)) is not none
 }

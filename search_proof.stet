@@ -1,7 +1,7 @@
 // Why the search finds the best cuts. `least` defines the whole table, each row that the search
 // works out agrees with it, and no solution ranks before what it says.
 
-part of cuts
+part of search
 
 // The least rank of `count` ranges from position 0 to `end`, or none if there are none.
 spec fn least(problem: Problem, count: Int, end: Int) -> (Int, Int)? {
@@ -52,17 +52,6 @@ proof fn least_from_is_met(problem: Problem, count: Int, high: Int, end: Int) {
   }
 
   if end - problem.sizes.max <= high { least_from_is_met(problem, count, high - 1, end) }
-}
-
-// Whether these are 0, and then the positions before `limit` at which a range may end.
-spec fn are_stops(costs: [Size?], stops: [Size], limit: Int) -> Bool {
-  stops.size >= 1
-    and stops[0] == 0
-    and limit <= costs.size
-    and (every k, at in stops {
-      at < limit and every j in 0..k { stops[j] < at }
-    })
-    and every at in 0..limit { costs[at] is none or stops.has(at) }
 }
 
 // Whether the goal is neither too near nor too far for the ranges that are left after `count`, and
@@ -152,14 +141,4 @@ proof fn best_steps_add_up(problem: Problem, bounds: [Size], count: Int) {
   claim least(problem, count, bounds[count]) == some(rank_up_to(problem, bounds, count))
 
   if count > 0 { best_steps_add_up(problem, bounds, count - 1) }
-}
-
-// Leaving other cuts out doesn't change what a solution's own cost.
-proof fn same_rank(problem: Problem, narrowed: Problem, bounds: [Size], count: Int) {
-  require is_solution(narrowed, bounds), 0 <= count < bounds.size
-  require narrowed.costs.size == problem.costs.size
-  require every at, cost in narrowed.costs { cost is none or cost == problem.costs[at] }
-  claim rank_up_to(narrowed, bounds, count) == rank_up_to(problem, bounds, count)
-
-  if count > 0 { same_rank(problem, narrowed, bounds, count - 1) }
 }
