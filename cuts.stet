@@ -1,10 +1,10 @@
 // Chooses the cheapest places to cut a list, and of those the most even. This picks the method: a
 // large problem is narrowed to a shortlist before it's searched.
 
+import ./feasibility
 import ./problems { Problem, add_cost, is_answer, is_solution, rank, rank_up_to, total_cost }
 import ./search
 import ./shortlist
-import ./unevenness
 
 // Returns the position at which each range starts and then the one at which the last ends, or none
 // if the problem has no solution.
@@ -38,7 +38,7 @@ fn is_worth_shortlisting(problem: Problem) -> Bool {
   (total, count) = (problem.costs.size - 1, i128(problem.count))
   middle_row = min(total - count * problem.sizes.min, count * problem.sizes.max - total)
   middle_row > 96 * total / problem.count
-    and unevenness.can_divide(problem.costs, problem.count, problem.sizes)
+    and feasibility.can_divide(problem.costs, problem.count, problem.sizes)
 }
 
 // Leaving other cuts out doesn't change what a solution's own cost.

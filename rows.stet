@@ -34,7 +34,7 @@ fn plan_row<S: Symbol>(
   proof each_key_has_an_end(own, costs, own.size)
   count = tab_count(own.size, costs.count(cost => cost is not none), layout)
   proof same_tolerances(own, costs, count)
-  tolerance = unevenness.loosened(costs, count, layout.tolerance)
+  tolerance = feasibility.loosened(costs, count, layout.tolerance)
 
   // Sparing a click beats sparing a letter.
   bounds = best_bounds(own, costs, count, tolerance, layout.page_size)

@@ -1,7 +1,7 @@
 // Searches for the best cuts by dynamic programming.
 //
-// Row n of the table has, for each position, the best totals of n ranges that end there. Only a
-// few rows are kept at a time and the others are worked out again, which takes about twice as
+// Layer n of the table has, for each position, the best totals of n ranges that end there. Only a
+// few layers are kept at a time and the others are worked out again, which takes about twice as
 // long, and keeps memory from growing with the number of ranges.
 
 part search_proof
@@ -11,7 +11,7 @@ import ./sizes { square }
 import ./starts { Start, Starts }
 
 // Where `count` ranges can end, and so the next one can start. None is before `stops[first_stop]`.
-type Row { count: Size, first_stop: Size, starts: Starts }
+type Layer { count: Size, first_stop: Size, starts: Starts }
 
 // A cell of the table that the search has to reach: `count` ranges that finish at `end`, which is
 // `stops[stop]`.
@@ -41,56 +41,56 @@ pub fn try_every_stop(problem: Problem) -> List<Size>? {
 
   var starts = Starts(problem.sizes)
   starts.add(Start { at: 0, cost: 0 })
-  origin = Row { count: 0, first_stop: 0, starts }
+  origin = Layer { count: 0, first_stop: 0, starts }
   bounds = try bounds_from(problem, origin, Goal(problem, problem.count, end))
   proof best_steps_add_up(problem, bounds, problem.count)
   bounds
 }
 
-// The bounds of the best ranges from the row to the goal. It finds the later half first, which says
-// where the earlier half has to end.
+// The bounds of the best ranges from the layer to the goal. It finds the later half first, which
+// says where the earlier half has to end.
 // allow(deep-input): each call halves the number of ranges, so it's never 64 deep.
-fn bounds_from(problem: Problem, row: Row, goal: Goal) -> List<Size>? {
-  require row.count < goal.count
-  decreases goal.count - row.count
-  proved require is_right(problem, row, goal)
+fn bounds_from(problem: Problem, layer: Layer, goal: Goal) -> List<Size>? {
+  require layer.count < goal.count
+  decreases goal.count - layer.count
+  proved require is_right_layer(problem, layer, goal)
   proved require cost_at(problem, goal.end) is not none
   claim never panics except [add_cost, "deep recursion"]
   claim terminates
   claim (result is none) == (least(problem, goal.count, goal.end) is none)
   claim if result is some(bounds) {
-    bounds.size == goal.count - row.count + 1
+    bounds.size == goal.count - layer.count + 1
       and bounds[bounds.size - 1] == goal.end
-      and leads_to(problem, row.count, bounds[0], goal)
-      and least(problem, row.count, bounds[0]) is not none
+      and leads_to(problem, layer.count, bounds[0], goal)
+      and least(problem, layer.count, bounds[0]) is not none
       and every i in 1..bounds.size {
-        is_best_step(problem, row.count + i, bounds[i - 1], bounds[i])
+        is_best_step(problem, layer.count + i, bounds[i - 1], bounds[i])
       }
   }
 
-  if goal.count == row.count + 1 {
+  if goal.count == layer.count + 1 {
     var begun: Size = 0
-    best = row.starts.best(goal.end, edit begun)
-    proof best_is_least(problem, row, goal, goal.end, best)
+    best = layer.starts.best(goal.end, edit begun)
+    proof best_is_least(problem, layer, goal, goal.end, best)
     return [(try best).at, goal.end]
   }
 
-  middle = (row.count + goal.count) / 2
-  later = try bounds_from(problem, advance(problem, row, middle, goal), goal)
-  earlier = bounds_from(problem, row, Goal(problem, middle, later[0])) else never
+  middle = (layer.count + goal.count) / 2
+  later = try bounds_from(problem, advance(problem, layer, middle, goal), goal)
+  earlier = bounds_from(problem, layer, Goal(problem, middle, later[0])) else never
   earlier + later[1..]
 }
 
-// Works out a later row, the one for `count` ranges.
-fn advance(problem: Problem, row: Row, count: Size, goal: Goal) -> Row {
-  proved require row.count < count <= goal.count and is_right(problem, row, goal)
+// Works out a later layer, the one for `count` ranges.
+fn advance(problem: Problem, layer: Layer, count: Size, goal: Goal) -> Layer {
+  proved require layer.count < count <= goal.count and is_right_layer(problem, layer, goal)
   claim never panics except [add_cost]
-  claim result.count == count and is_right(problem, result, goal)
+  claim result.count == count and is_right_layer(problem, result, goal)
 
-  var current = next_row(problem, row, goal, Starts(problem.sizes))
+  var current = next_layer(problem, layer, goal, Starts(problem.sizes))
   var spare = Starts(problem.sizes)
   for _ in current.count..count {
-    next = next_row(problem, current, goal, spare)
+    next = next_layer(problem, current, goal, spare)
     spare = take current.starts
     current = next
   }
@@ -98,60 +98,60 @@ fn advance(problem: Problem, row: Row, count: Size, goal: Goal) -> Row {
   current
 }
 
-// Works out the next row, at just the stops that are in reach of both this row and the goal. It
-// reuses the memory of `spare`, since getting more for each row slows a large search by a tenth.
-fn next_row(problem: Problem, row: Row, goal: Goal, take spare: Starts) -> Row {
+// Works out the next layer, at just the stops that are in reach of both this layer and the goal. It
+// reuses the memory of `spare`, since getting more for each layer slows a large search by a tenth.
+fn next_layer(problem: Problem, layer: Layer, goal: Goal, take spare: Starts) -> Layer {
   proved require spare.sizes == problem.sizes
-  proved require row.count < goal.count and is_right(problem, row, goal)
+  proved require layer.count < goal.count and is_right_layer(problem, layer, goal)
   claim never panics except [add_cost]
-  claim result.count == row.count + 1 and is_right(problem, result, goal)
+  claim result.count == layer.count + 1 and is_right_layer(problem, result, goal)
 
-  count = row.count + 1
-  (first_stop, past) = next_stops(problem, row, goal)
+  count = layer.count + 1
+  (first_stop, past) = next_stops(problem, layer, goal)
   var starts = take spare, begun: Size = 0
   starts.reset(past - first_stop)
   for stop in first_stop..past {
-    invariant is_right_before(problem, Row { count, first_stop, starts }, goal, stop)
+    invariant is_right_up_to(problem, Layer { count, first_stop, starts }, goal, stop)
     invariant every start in starts.kept() { stop > 0 and start.at <= problem.stops[stop - 1] }
 
     end = problem.stops[stop]
-    best = row.starts.best(end, edit begun)
-    proof best_is_least(problem, row, goal, end, best)
+    best = layer.starts.best(end, edit begun)
+    proof best_is_least(problem, layer, goal, end, best)
     if best is some(start) and extended(problem, start, count, end) is some(next) {
       starts.add(next)
     }
   }
 
-  Row { count, first_stop, starts }
+  Layer { count, first_stop, starts }
 }
 
-// The index of the first stop that's in reach of both this row and the goal, and of the one after
+// The index of the first stop that's in reach of both this layer and the goal, and of the one after
 // the last.
-fn next_stops(problem: Problem, row: Row, goal: Goal) -> (Size, Size) {
-  proved require row.count < goal.count and is_right(problem, row, goal)
+fn next_stops(problem: Problem, layer: Layer, goal: Goal) -> (Size, Size) {
+  proved require layer.count < goal.count and is_right_layer(problem, layer, goal)
   claim never panics
   claim result.0 <= result.1 <= problem.stops.size
   claim every stop in result.0..result.1 {
-    leads_to(problem, row.count + 1, problem.stops[stop], goal)
+    leads_to(problem, layer.count + 1, problem.stops[stop], goal)
   }
 
   // The stops that are left out can't be reached, or can't lead to the goal.
   claim every stop, end in problem.stops {
-    if leads_to(problem, row.count + 1, end, goal) and not (result.0 <= stop < result.1) {
-      least(problem, row.count + 1, end) is none
+    if leads_to(problem, layer.count + 1, end, goal) and not (result.0 <= stop < result.1) {
+      least(problem, layer.count + 1, end) is none
     }
   } by {
-    best_is_least(problem, row, goal, end, none)
+    best_is_least(problem, layer, goal, end, none)
   }
 
-  (nearest, furthest) = row.starts.reach() else return (0, 0)
-  left = goal.count - row.count - 1
+  (nearest, furthest) = layer.starts.reach() else return (0, 0)
+  left = goal.count - layer.count - 1
   low = max(goal.end - i128(left) * problem.sizes.max, nearest)
   high = min(goal.end - i128(left) * problem.sizes.min, furthest)
 
   // Each range that's left needs a stop of its own.
   last = goal.stop - left
-  var first = row.first_stop
+  var first = layer.first_stop
   while first <= last and problem.stops[first] < low { first += 1 }
   var past = first
   while past <= last and problem.stops[past] <= high { past += 1 }

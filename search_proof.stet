@@ -1,4 +1,4 @@
-// Why the search finds the best cuts. `least` defines the whole table, each row that the search
+// Why the search finds the best cuts. `least` defines the whole table, each layer that the search
 // works out agrees with it, and no solution ranks before what it says.
 
 part of search
@@ -63,26 +63,27 @@ spec fn leads_to(problem: Problem, count: Int, end: Int, goal: Goal) -> Bool {
     and end <= problem.stops[goal.stop - left]
 }
 
-// Whether a row's starts are from the table, and are as good as any that could lead to the goal.
-spec fn is_right(problem: Problem, row: Row, goal: Goal) -> Bool {
+// Whether a layer's starts are from the table, and are as good as any that could lead to the goal.
+spec fn is_right_layer(problem: Problem, layer: Layer, goal: Goal) -> Bool {
   problem.stops.get(goal.stop) == goal.end
-    and is_right_before(problem, row, goal, problem.stops.size)
+    and is_right_up_to(problem, layer, goal, problem.stops.size)
 }
 
-// The same, for a row that has only been worked out at the first `limit` stops.
-spec fn is_right_before(problem: Problem, row: Row, goal: Goal, limit: Int) -> Bool {
-  row.starts.sizes == problem.sizes
-    and row.first_stop <= limit <= problem.stops.size
-    and (every start in row.starts.kept() {
-      is_in_table(problem, row.count, start)
-        and (row.first_stop == 0 or problem.stops[row.first_stop - 1] < start.at)
+// The same, for a layer that has only been worked out at the first `limit` stops.
+spec fn is_right_up_to(problem: Problem, layer: Layer, goal: Goal, limit: Int) -> Bool {
+  layer.starts.sizes == problem.sizes
+    and layer.first_stop <= limit <= problem.stops.size
+    and (every start in layer.starts.kept() {
+      is_in_table(problem, layer.count, start)
+        and (layer.first_stop == 0 or problem.stops[layer.first_stop - 1] < start.at)
     })
     and every stop in 0..limit {
       at = problem.stops[stop]
-      if leads_to(problem, row.count, at, goal) and least(problem, row.count, at) is some(before) {
+      if leads_to(problem, layer.count, at, goal)
+          and least(problem, layer.count, at) is some(before) {
         every end: Size {
           if problem.sizes.min <= end - at <= problem.sizes.max {
-            row.starts.can_match(end, with_range(before, end - at))
+            layer.starts.can_match(end, with_range(before, end - at))
           }
         }
       }
@@ -104,23 +105,25 @@ spec fn is_best_step(problem: Problem, count: Int, start: Int, end: Int) -> Bool
     and least(problem, count, end) == some((before.0 + cost, before.1 + square(end - start)))
 }
 
-// The best start in a right row is the one that the table builds on.
-proof fn best_is_least(problem: Problem, row: Row, goal: Goal, end: Size, best: Start?) {
-  require is_right(problem, row, goal), leads_to(problem, row.count + 1, end, goal)
-  require row.starts.is_best(end, best)
+// The best start in a right layer is the one that the table builds on.
+proof fn best_is_least(problem: Problem, layer: Layer, goal: Goal, end: Size, best: Start?) {
+  require is_right_layer(problem, layer, goal), leads_to(problem, layer.count + 1, end, goal)
+  require layer.starts.is_best(end, best)
   claim if best is some(start) {
-    is_in_table(problem, row.count, start)
+    is_in_table(problem, layer.count, start)
       and 0 <= start.rank(end).1 <= square(end)
-      and (cost_at(problem, end) is none or is_best_step(problem, row.count + 1, start.at, end))
+      and (cost_at(problem, end) is none or is_best_step(problem, layer.count + 1, start.at, end))
   }
 
   claim if best is none or cost_at(problem, end) is none {
-    least(problem, row.count + 1, end) is none
+    least(problem, layer.count + 1, end) is none
   }
 
   high = end - problem.sizes.min
-  least_from_is_met(problem, row.count, high, end)
-  if best is some(start) { no_start_is_better(problem, row.count, high, end, start.at) }
+  least_from_is_met(problem, layer.count, high, end)
+  if best is some(start) {
+    no_start_is_better(problem, layer.count, high, end, start.at)
+  }
 }
 
 proof fn none_is_better(problem: Problem, bounds: [Size], count: Int) {

@@ -8,11 +8,11 @@ pub module
 part bounds, outline, outline_proof, outline_rules, rows, rules, spines_proof
 
 import ./cuts
+import ./feasibility
 import ./labels
 import ./problems
 import ./sizes
 import ./symbols
-import ./unevenness
 
 pub type Count = sizes.Count
 pub type Percent = sizes.Percent
@@ -275,5 +275,5 @@ fn bounds_or_refusal<S: Symbol>(keys: [List<S>], count: Count, tolerance: Percen
 
   proof same_tolerances(keys, costs, count)
   best_bounds(keys, costs, count, tolerance, keys.size)
-    else fail :too_uneven(unevenness.least_needed(costs, count))
+    else fail :too_uneven(feasibility.least_tolerance(costs, count))
 }

@@ -196,7 +196,7 @@ proof fn same_costs<S: Symbol>(
 proof fn same_tolerances<S: Symbol>(keys: [List<S>], costs: [Size?], count: Count) {
   require are_costs(keys, costs)
   claim every tolerance: Percent {
-    unevenness.is_enough(costs, count, tolerance) == not is_impossible(keys, count, tolerance)
+    feasibility.is_enough(costs, count, tolerance) == not is_impossible(keys, count, tolerance)
   }
 }
 

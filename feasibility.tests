@@ -12,7 +12,7 @@ test "it's the least tolerance at which the search for cuts succeeds" {
       at => if at == total or (at > 0 and rng.below(sparseness) == 0) { some(1) } else { none },
     )
     count = 1 + rng.below(costs.count(cost => cost is not none))
-    needed = least_needed(costs, count)
+    needed = least_tolerance(costs, count)
     expect has_cuts(costs, count, needed)
     if needed > 0 {
       expect not has_cuts(costs, count, needed - 1)

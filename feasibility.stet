@@ -1,12 +1,13 @@
-// Works out how much tolerance a list needs, so that a refusal can say what would be accepted.
+// Works out whether a list can be divided at all, and how much tolerance that takes. A refusal
+// reports that tolerance, and an outline's row loosens its own to it.
 
-part unevenness_proof
+part feasibility_proof
 
 import ./sizes { Count, Percent, Sizes }
 
 // The least tolerance with which there are `count` ranges that end only where `costs` allows.
 // It has to allow that many ends, including the last position.
-pub fn least_needed(costs: [Size?], count: Count) -> Percent {
+pub fn least_tolerance(costs: [Size?], count: Count) -> Percent {
   require count < costs.size
   proved require is_end(costs, costs.size - 1)
     and count <= costs[1..].count(cost => cost is not none)
@@ -42,42 +43,49 @@ pub fn loosened(costs: [Size?], count: Count, wanted: Percent) -> Percent {
 
   allowed = sizes.allowed_sizes(costs.size - 1, count, wanted)
   proof enough_to_reach(costs, count, wanted, allowed)
-  if can_divide(costs, count, allowed) { wanted } else { least_needed(costs, count) }
+  if can_divide(costs, count, allowed) { wanted } else { least_tolerance(costs, count) }
 }
 
 // A position at which some run of allowed ranges ends, and how few and how many there can be.
-type Stop { at: Size, fewest: Int, most: Int }
+type Tally { at: Size, fewest: Int, most: Int }
 
-// Takes one pass, whatever the count. From one stop to the next, `fewest` and `most` never fall,
-// and `fewest` rises by one at most. So only the first and last stops that a range could start from
-// matter, and every count between `fewest` and `most` is possible.
+// Takes one pass, whatever the count. From one tally to the next, `fewest` and `most` never fall,
+// and `fewest` rises by one at most. So only the first and last tallies that a range could start
+// from matter, and every count between `fewest` and `most` is possible.
 pub fn can_divide(costs: [Size?], count: Count, allowed: Sizes) -> Bool {
   claim never panics
   claim result == reaches(costs, allowed, count, costs.size - 1)
 
-  var stops: List<Stop> = [Stop { at: 0, fewest: 0, most: 0 }]
+  var tallies: List<Tally> = [Tally { at: 0, fewest: 0, most: 0 }]
   var first = 0, past_last = 0
   for at, cost in costs {
-    invariant every stop in stops { stop.fewest <= at and stop.most <= at }
-    invariant are_stops(costs, allowed, stops, max(at, 1)) and are_gradual(stops)
-    invariant 0 <= first <= stops.size and 0 <= past_last <= stops.size
-    invariant every k in 0..first { at - stops[k].at > allowed.max }
-    invariant every k in 0..past_last { at - stops[k].at >= allowed.min }
-    invariant first == stops.size or stops[stops.size - 1].fewest <= stops[first].fewest + 1
-    invariant stops.size == 1
-      or (past_last > 0 and stops[stops.size - 1].most <= stops[past_last - 1].most + 1)
+    invariant every tally in tallies { tally.fewest <= at and tally.most <= at }
+    invariant are_tallies(costs, allowed, tallies, max(at, 1)) and are_gradual(tallies)
+    invariant 0 <= first <= tallies.size and 0 <= past_last <= tallies.size
+    invariant every k in 0..first { at - tallies[k].at > allowed.max }
+    invariant every k in 0..past_last { at - tallies[k].at >= allowed.min }
+    invariant first == tallies.size or tallies[tallies.size - 1].fewest <= tallies[first].fewest + 1
+    invariant tallies.size == 1
+      or (past_last > 0 and tallies[tallies.size - 1].most <= tallies[past_last - 1].most + 1)
 
-    while first < stops.size and at - stops[first].at > allowed.max { first += 1 }
-    while past_last < stops.size and at - stops[past_last].at >= allowed.min { past_last += 1 }
-    prove every k, stop in stops { (k < first) == (at - stop.at > allowed.max) }
-    prove every k, stop in stops { (k < past_last) == (at - stop.at >= allowed.min) }
-    proof if at > 0 { window_reaches(costs, allowed, stops, first, past_last, at) }
+    while first < tallies.size and at - tallies[first].at > allowed.max { first += 1 }
+    while past_last < tallies.size and at - tallies[past_last].at >= allowed.min { past_last += 1 }
+    prove every k, tally in tallies { (k < first) == (at - tally.at > allowed.max) }
+    prove every k, tally in tallies { (k < past_last) == (at - tally.at >= allowed.min) }
+    proof if at > 0 {
+      window_reaches(costs, allowed, tallies, first, past_last, at)
+    }
+
     if cost is not none and first < past_last {
-      stops.push(Stop { at, fewest: stops[first].fewest + 1, most: stops[past_last - 1].most + 1 })
+      tallies.push(Tally {
+        at,
+        fewest: tallies[first].fewest + 1,
+        most: tallies[past_last - 1].most + 1,
+      })
     }
   }
 
-  last = stops[stops.size - 1]
+  last = tallies[tallies.size - 1]
   last.at == costs.size - 1 and last.fewest <= count <= last.most
 }
 

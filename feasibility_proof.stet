@@ -1,6 +1,6 @@
 // Why one pass tells whether a list can be divided, and why a search for the tolerance may halve.
 
-part of unevenness
+part of feasibility
 
 // Whether `count` ranges of allowed sizes can run from position 0 to `end`.
 spec fn reaches(costs: [Size?], allowed: Sizes, count: Int, end: Int) -> Bool {
@@ -12,81 +12,81 @@ spec fn reaches(costs: [Size?], allowed: Sizes, count: Int, end: Int) -> Bool {
   }
 }
 
-// Whether the stops are the positions before `end` that can be reached, each with its counts.
-spec fn are_stops(costs: [Size?], allowed: Sizes, stops: [Stop], end: Int) -> Bool {
-  (every stop in stops {
-    stop.at < end and every count: Int {
-      reaches(costs, allowed, count, stop.at) == (stop.fewest <= count <= stop.most)
+// Whether the tallies are the positions before `end` that can be reached, each with its counts.
+spec fn are_tallies(costs: [Size?], allowed: Sizes, tallies: [Tally], end: Int) -> Bool {
+  (every tally in tallies {
+    tally.at < end and every count: Int {
+      reaches(costs, allowed, count, tally.at) == (tally.fewest <= count <= tally.most)
     }
   })
     and every at in 0..end {
       every count: Int {
         if reaches(costs, allowed, count, at) {
-          any stop in stops { stop.at == at }
+          any tally in tallies { tally.at == at }
         }
       }
     }
 }
 
-spec fn are_gradual(stops: [Stop]) -> Bool {
-  stops.size >= 1
-    and (every stop in stops { 0 <= stop.fewest <= stop.most })
-    and (every k in 1..stops.size { stops[k].fewest <= stops[k - 1].fewest + 1 })
-    and every k in 0..stops.size {
+spec fn are_gradual(tallies: [Tally]) -> Bool {
+  tallies.size >= 1
+    and (every tally in tallies { 0 <= tally.fewest <= tally.most })
+    and (every k in 1..tallies.size { tallies[k].fewest <= tallies[k - 1].fewest + 1 })
+    and every k in 0..tallies.size {
       every j in 0..k {
-        stops[j].at < stops[k].at
-          and stops[j].fewest <= stops[k].fewest
-          and stops[j].most <= stops[k].most
+        tallies[j].at < tallies[k].at
+          and tallies[j].fewest <= tallies[k].fewest
+          and tallies[j].most <= tallies[k].most
       }
     }
 }
 
-// The counts of neighboring stops leave no gap between them.
-proof fn no_count_is_skipped(stops: [Stop], first: Int, last: Int, count: Int) {
-  require are_gradual(stops), 0 <= first <= last < stops.size
-  require stops[first].fewest <= count <= stops[last].most
+// The counts of neighboring tallies leave no gap between them.
+proof fn no_count_is_skipped(tallies: [Tally], first: Int, last: Int, count: Int) {
+  require are_gradual(tallies), 0 <= first <= last < tallies.size
+  require tallies[first].fewest <= count <= tallies[last].most
   decreases last - first
-  claim any k in first..last + 1 { stops[k].fewest <= count <= stops[k].most }
+  claim any k in first..last + 1 { tallies[k].fewest <= count <= tallies[k].most }
 
-  if count < stops[last].fewest { no_count_is_skipped(stops, first, last - 1, count) }
+  if count < tallies[last].fewest { no_count_is_skipped(tallies, first, last - 1, count) }
 }
 
-// The counts that reach `end` follow from the first and last stops that its range could start at.
+// The counts that reach `end` follow from the first and last tallies that its range could start at.
 proof fn window_reaches(
   costs: [Size?],
   allowed: Sizes,
-  stops: [Stop],
+  tallies: [Tally],
   first: Int,
   past_last: Int,
   end: Int,
 ) {
-  require are_stops(costs, allowed, stops, end), are_gradual(stops), end > 0
-  require 0 <= first <= stops.size, 0 <= past_last <= stops.size
-  require every k, stop in stops {
-    (first <= k < past_last) == (allowed.min <= end - stop.at <= allowed.max)
+  require are_tallies(costs, allowed, tallies, end), are_gradual(tallies), end > 0
+  require 0 <= first <= tallies.size, 0 <= past_last <= tallies.size
+  require every k, tally in tallies {
+    (first <= k < past_last) == (allowed.min <= end - tally.at <= allowed.max)
   }
 
   claim every count: Int {
     if reaches(costs, allowed, count, end) {
       is_end(costs, end)
         and first < past_last
-        and stops[first].fewest < count <= stops[past_last - 1].most + 1
+        and tallies[first].fewest < count <= tallies[past_last - 1].most + 1
     }
   }
 
   claim every count: Int {
     if is_end(costs, end)
         and first < past_last
-        and stops[first].fewest < count <= stops[past_last - 1].most + 1 {
+        and tallies[first].fewest < count <= tallies[past_last - 1].most + 1 {
       reaches(costs, allowed, count, end)
     }
   } by {
-    no_count_is_skipped(stops, first, past_last - 1, count - 1)
+    no_count_is_skipped(tallies, first, past_last - 1, count - 1)
   }
 }
 
 // Whether these are the bounds of `count` ranges of allowed sizes, from position 0 to `end`.
-spec fn is_path(costs: [Size?], allowed: Sizes, bounds: [Size], count: Int, end: Int) -> Bool {
+spec fn is_chain(costs: [Size?], allowed: Sizes, bounds: [Size], count: Int, end: Int) -> Bool {
   count >= 0
     and bounds.size == count + 1
     and bounds[0] == 0
@@ -96,7 +96,7 @@ spec fn is_path(costs: [Size?], allowed: Sizes, bounds: [Size], count: Int, end:
     }
 }
 
-proof fn path_reaches(
+proof fn chain_reaches(
   costs: [Size?],
   allowed: Sizes,
   bounds: [Size],
@@ -104,29 +104,29 @@ proof fn path_reaches(
   end: Int,
   done: Int,
 ) {
-  require is_path(costs, allowed, bounds, count, end), 0 <= done <= count
+  require is_chain(costs, allowed, bounds, count, end), 0 <= done <= count
   claim reaches(costs, allowed, done, bounds[done])
 
-  if done > 0 { path_reaches(costs, allowed, bounds, count, end, done - 1) }
+  if done > 0 { chain_reaches(costs, allowed, bounds, count, end, done - 1) }
 }
 
-proof fn reach_has_path(costs: [Size?], allowed: Sizes, count: Int, end: Int) {
+proof fn reach_has_chain(costs: [Size?], allowed: Sizes, count: Int, end: Int) {
   require reaches(costs, allowed, count, end), count < costs.size <= 1 << 48
   decreases max(count, 0)
-  claim any bounds: List<Size> { is_path(costs, allowed, bounds, count, end) }
+  claim any bounds: List<Size> { is_chain(costs, allowed, bounds, count, end) }
 
   if count == 0 {
-    prove is_path(costs, allowed, [0], count, end)
+    prove is_chain(costs, allowed, [0], count, end)
   } else if range_list(0, end).first_where(
     start => allowed.min <= end - start <= allowed.max and reaches(costs, allowed, count - 1, start)
   ) is some(start) {
-    reach_has_path(costs, allowed, count - 1, start)
+    reach_has_chain(costs, allowed, count - 1, start)
     prove every before: List<Size> {
-      if is_path(costs, allowed, before, count - 1, start) {
-        any bounds: List<Size> { is_path(costs, allowed, bounds, count, end) }
+      if is_chain(costs, allowed, before, count - 1, start) {
+        any bounds: List<Size> { is_chain(costs, allowed, bounds, count, end) }
       }
     } by {
-      prove is_path(costs, allowed, before + [end], count, end)
+      prove is_chain(costs, allowed, before + [end], count, end)
     }
   }
 }
@@ -144,10 +144,10 @@ proof fn enough_to_reach(costs: [Size?], count: Int, tolerance: Int, allowed: Si
   prove every bounds: List<Size> {
     if fits(costs, bounds, count, tolerance) { reaches(costs, allowed, count, end) }
   } by {
-    path_reaches(costs, allowed, bounds, count, end, count)
+    chain_reaches(costs, allowed, bounds, count, end, count)
   }
 
-  if reaches(costs, allowed, count, end) { reach_has_path(costs, allowed, count, end) }
+  if reaches(costs, allowed, count, end) { reach_has_chain(costs, allowed, count, end) }
 }
 
 proof fn less_is_no_better(costs: [Size?], count: Int, tolerance: Int) {
