@@ -30,18 +30,26 @@ pub fn cheapest_bounds(problem: Problem) -> List<Size>? {
   search.try_every_stop(problem)
 }
 
-// A shortlist takes several passes over the positions, so it's for a table that's many times their
-// number. And it can only help if there's a solution.
+// A shortlist takes several passes over the list, and they're wasted if it rules few cuts out, as
+// when all cost the same. So it's only for a search that would take many times as long. The exact
+// number is a matter of tuning, and no claim depends on it.
+const passes_worth_shortlisting = 96
+
+// Whether a whole search would be slow, and there's a solution for a shortlist to help find.
 fn is_worth_shortlisting(problem: Problem) -> Bool {
   claim never panics
 
+  // A cut can only move as far as the ranges on one side can shrink and those on the other can
+  // grow. The middle cut is the freest, so its layer of the table spans the most positions.
   (total, count) = (problem.costs.size - 1, i128(problem.count))
-  middle_row = min(total - count * problem.sizes.min, count * problem.sizes.max - total)
-  middle_row > 96 * total / problem.count
+  widest_layer = min(total - count * problem.sizes.min, count * problem.sizes.max - total)
+
+  // With a layer for each range, a search is about `widest_layer * count / total` passes' work.
+  widest_layer > passes_worth_shortlisting * total / problem.count
     and feasibility.can_divide(problem.costs, problem.count, problem.sizes)
 }
 
-// Leaving other cuts out doesn't change what a solution's own cost.
+// Leaving other cuts out doesn't change a solution's rank.
 proof fn same_rank(problem: Problem, narrowed: Problem, bounds: [Size], count: Int) {
   require is_solution(narrowed, bounds), 0 <= count < bounds.size
   require narrowed.costs.size == problem.costs.size

@@ -30,13 +30,13 @@ fn step(problem: Problem, number: Int, start: Int, end: Int) -> Score? {
 
 // Fills in the whole table, and tries every start for every end.
 fn plain_best(problem: Problem) -> Score? {
-  var row = List.filled_by(problem.costs.size, at => if at == 0 { some((0, 0, 0)) } else { none })
+  var layer = List.filled_by(problem.costs.size, at => if at == 0 { some((0, 0, 0)) } else { none })
   for number in 1..=problem.count {
     var next: List<Score?> = []
-    for end in 0..row.size {
+    for end in 0..layer.size {
       var options = List<Score>()
       for start in 0..end {
-        if row[start] is some(before) and step(problem, number, start, end) is some(added) {
+        if layer[start] is some(before) and step(problem, number, start, end) is some(added) {
           options.push((before.0 + added.0, before.1 + added.1, before.2 + added.2))
         }
       }
@@ -44,10 +44,10 @@ fn plain_best(problem: Problem) -> Score? {
       next.push(options.min())
     }
 
-    row = next
+    layer = next
   }
 
-  row[row.size - 1]
+  layer[layer.size - 1]
 }
 
 fn score_of(problem: Problem, bounds: [Size]) -> Score {

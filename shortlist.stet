@@ -53,13 +53,17 @@ pub fn shortlist_for(problem: Problem) -> Shortlist? {
   Shortlist { costs: kept, floor }
 }
 
+// This stands for no limit. It's more than any cut costs, since a Size stops at 2^56, and yet two
+// rebates still add up in an Int. If a problem did need more, only its speed would suffer.
+const rebate_limit = 1 << 60
+
 // The rebate at which some cheapest way has the problem's number of ranges. The more it is, the
 // more ranges there are. It's usually about one cut's cost, so the search starts small.
 fn find_rebate(problem: Problem) -> Int? {
   claim never panics
   claim terminates
 
-  var too_low = -(1 << 60), enough = 1 << 60, rebate = 1
+  var too_low = -rebate_limit, enough = rebate_limit, rebate = 1
   while too_low < rebate < enough {
     decreases enough - too_low
 
@@ -67,6 +71,7 @@ fn find_rebate(problem: Problem) -> Int? {
     if count == problem.count { return rebate }
     if count < problem.count { too_low = rebate } else { enough = rebate }
 
+    // Halving down from the limit would take 60 passes, so it doubles until it overshoots.
     furthest = 2 * rebate.abs() + 1
     rebate = ((too_low + enough) / 2).clamp(-furthest, furthest)
   }

@@ -8,7 +8,8 @@ part starts_proof
 import ./sizes { Sizes, square }
 
 // A position, and the totals of the ranges that lead up to it. The least cost is best, and then the
-// least sum of squared sizes. Drift only breaks the ties that are left.
+// least sum of squared sizes. Drift, which is the cuts' total distance from perfectly even ones,
+// only breaks the ties that are left.
 pub data Start { at: Size, cost: Int, squares: i128 = 0, drift: Int = 0 }
 
 // A start is the best for the ends from `from` until the next turn.
@@ -122,10 +123,13 @@ inline fn takeover(earlier: Start, later: Start, sizes: Sizes) -> Int {
   if later.cost > earlier.cost { return latest }
 
   // Starting later takes `apart * (2 * end - earlier.at - later.at)` off the range's squared size,
-  // which has to be more than the later start is behind. Skipping the division saves a fifth of a
-  // search's time.
+  // which has to be more than the later start is behind. If that start has less drift it wins a
+  // tie, so drawing level is enough. In whole numbers, that's the same as being one less behind.
   apart = later.at - earlier.at
-  behind = later.squares - earlier.squares - Int(later.drift < earlier.drift)
+  wins_tie = later.drift < earlier.drift
+  behind = later.squares - earlier.squares - Int(wins_tie)
+
+  // Skipping the division saves a fifth of a search's time.
   per_item = if apart == 1 { behind } else { behind.floor_div(apart) }
   prove every end: Size {
     (square(end - earlier.at) - square(end - later.at) > behind)
