@@ -264,7 +264,7 @@ defines the terms.
 - Each call ends, and doesn't panic except for a caller's mistake or as the next section says.
 
 These are proved of the two halves that `label.text` and `label.grapheme_text` write, for any range,
-tab or page. They compare lists of symbols, and proved.stet has the claims. Putting the halves
+tab or page. They compare lists of symbols, and label_rules.stet has the claims. Putting the halves
 together as text is only tested.
 - Each half is a prefix of its key, and is empty only if the key is. The last half doesn't come before
   the first.

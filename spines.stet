@@ -5,11 +5,11 @@
 
 pub module
 
-part bounds, outline, outline_proof, outline_rules, rows, rules, spines_proof
+part bounds, label_rules, outline, outline_proof, outline_rules, rows, rules, spines_proof
 
 import ./cuts
 import ./feasibility
-import ./labels
+import ./labels { shown_halves }
 import ./problems
 import ./sizes
 import ./symbols
