@@ -78,6 +78,10 @@ pub spec fn suits_reader<S: Symbol>(
 proof fn range_suits_reader<S: Symbol>(keys: [List<S>], range: Range<S>) {
   require keys.is_sorted(), has_right_label(keys, range)
   claim suits_reader(keys, range.start, range.end, shown_halves(range.label))
+
+  // Each half is written on along its own key, so it's still a prefix of it.
+  prove keys[range.start].starts_with(range.label.first + range.label.after_first)
+  prove keys[range.end - 1].starts_with(range.label.last + range.label.after_last)
 }
 
 pub proof fn ranges_suit_reader<S: Symbol>(division: Division<S>, index: Size) {

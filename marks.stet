@@ -35,6 +35,8 @@ fn write_on<S: Symbol>(first: [S], last: [S], first_key: [S], last_key: [S]) -> 
 // "Van Buren".
 pub fn shown_halves<S: Symbol>(label: Label<S>) -> Label<S> {
   spec whole_last = label.last + label.after_last
+  claim never panics
+  claim terminates
   claim result.first == label.first + label.after_first and result.last.is_prefix_of(whole_last)
   claim result.last.is_empty() == whole_last.is_empty()
   claim if result.first <= whole_last { result.first <= result.last }

@@ -1,143 +1,75 @@
-// This file is only here for its proofs, and the package's users can't import it.
+// Picks the types of symbol that the package is proved for. A generic function or law is proved
+// only for the types that it's used with, so this file uses each one with each type. It never runs,
+// and the package's users can't import it.
+
+part sample_callers
 
 import ./problems
-import ./spines { Count, Layout, Percent, Symbol }
+import ./spines { Count, Division, Layout, Outline, Percent, Symbol, ends_on_mark }
 
-pub data Request { count: Count, tolerance: Percent }
-pub data Session { at: Size, first: Request, subdivisions: List<(Size, Request)> }
+// These stand for any arguments at all.
+pub data Inputs<S: Symbol> {
+  items: List<Item<List<S>>>,
+  session: Session,
+  layout: Layout,
+  division: Division<S>,
+  outline: Outline<S>,
+}
 
-pub data Item<Key: Owned> { id: Int, key: Key }
+pub fn for_chars(inputs: Inputs<Char>) {
+  use_divisions(inputs)
+  use_outlines(inputs)
+  use_written_labels(inputs)
+}
 
-// An item's key leads to its range after a division and any subdivisions, including refused ones.
-// Nothing on the way panics, so the calls can't `require` more than is tested here.
-fn is_found<S: Symbol>(items: [Item<List<S>>], session: Session) -> Bool {
-  claim result
-  claim never panics except [problems.add_cost, "deep recursion"]
+// A Text may be a word or a grapheme.
+pub fn for_texts(inputs: Inputs<Text>) {
+  use_divisions(inputs)
+  use_outlines(inputs)
+  use_written_labels(inputs)
+}
 
-  Session { at, first, subdivisions } = session
-  if at >= items.size { return true }
-  var division = spines.divide(items, item => item.key, first.count, first.tolerance) catch _ {
-    return true
+pub fn for_bytes(inputs: Inputs<u8>) {
+  use_divisions(inputs)
+  use_outlines(inputs)
+}
+
+pub fn for_ints(inputs: Inputs<Int>) {
+  use_divisions(inputs)
+  use_outlines(inputs)
+}
+
+// No claim needs the `proof` steps from here on, so each has a comment. Without one,
+// `stet prove --prune` would remove it, and its law would no longer be proved for these types.
+
+fn use_divisions<S: Symbol>(inputs: Inputs<S>) {
+  _ = is_found(inputs.items, inputs.session)
+
+  proof spines.each_item_has_one_range(inputs.division, 0)      // Where an item is.
+  proof spines.equal_keys_stay_together(inputs.division, 0, 0)  // Where equal keys are.
+}
+
+fn use_outlines<S: Symbol>(inputs: Inputs<S>) {
+  _ = is_on_short_page(inputs.items, inputs.session.at, inputs.layout)
+
+  proof spines.each_item_has_one_page(inputs.outline, 0)      // Where an item is.
+  proof spines.equal_keys_share_a_page(inputs.outline, 0, 0)  // Where equal keys are.
+  proof spines.rows_lead_to_found_page(inputs.outline, [])    // Where the rows lead.
+}
+
+// Only Chars and Texts have marks, and a `text` or `grapheme_text` that tidies them.
+fn use_written_labels<S: Symbol>(inputs: Inputs<S>) {
+  spec keys = inputs.division.keys
+  spec range = inputs.division.ranges[0]
+
+  // What's left alone.
+  proof if not ends_on_mark(range.label.first) and not ends_on_mark(range.label.last) {
+    spines.unmarked_label_is_whole(keys, range)
   }
 
-  for (index, request) in subdivisions {
-    if index >= division.ranges.size { continue }
-    division.subdivide(index, request.count, request.tolerance) catch _ { continue }
-  }
-
-  proof spines.each_item_has_one_range(division, at)
-  proof spines.equal_keys_stay_together(division, at, at)  // This has it proved for S.
-  range = division.ranges[find_any(division, items[at].key)]
-  range.start <= at < range.end
-}
-
-// `find` can't `require` anything of its key, so one that no item has is looked up too.
-fn find_any<S: Symbol>(division: spines.Division<S>, key: [S]) -> Size {
-  claim never panics
-
-  division.find(key)
-}
-
-// The same for a key that's text, which is looked up by its characters.
-pub fn text_is_found(items: [Item<Text>], at: Size, request: Request) -> Bool {
-  claim result
-  claim never panics except [problems.add_cost, "deep recursion"]
-
-  if at >= items.size { return true }
-  Request { count, tolerance } = request
-  division = spines.divide_text(items, item => item.key, count, tolerance) catch _ { return true }
-  proof spines.each_item_has_one_range(division, at)
-  range = division.ranges[division.find(items[at].key.char_list())]
-  range.start <= at < range.end
-}
-
-// A sorted list is never refused an outline. An item's key leads to the page that holds it, which
-// is short unless all its keys are equal, and no row is too wide.
-fn is_on_short_page<S: Symbol>(items: [Item<List<S>>], at: Size, layout: Layout) -> Bool {
-  claim result
-  claim never panics except [problems.add_cost, "deep recursion"]
-
-  if at >= items.size { return true }
-  Layout { page_size, width, tolerance } = layout
-  outline = spines.nest(items, item => item.key, page_size, width, tolerance) catch refusal {
-    return refusal is :unsorted(later) and items[later].key < items[later - 1].key
-  }
-
-  key = items[at].key
-  proof spines.each_item_has_one_page(outline, at)
-  proof spines.equal_keys_share_a_page(outline, at, at)  // This has it proved for S.
-  proof spines.rows_lead_to_found_page(outline, key)     // So does this.
-  page = outline.pages[find_any_page(outline, key)]
-  page.start <= at < page.end
-    and (page.size() <= page_size or items[page.start..page.end].all(item => item.key == key))
-    and outline.top().tabs.size <= width
-    and outline.rows.all(row => row.tabs.size <= width)
-}
-
-fn find_any_page<S: Symbol>(outline: spines.Outline<S>, key: [S]) -> Size {
-  claim never panics
-
-  outline.find(key)
-}
-
-// The same lookup for a key that's text.
-pub fn text_is_on_page(items: [Item<Text>], at: Size, layout: Layout) -> Bool {
-  claim result
-  claim never panics except [problems.add_cost, "deep recursion"]
-
-  if at >= items.size { return true }
-  Layout { page_size, width, tolerance } = layout
-  outline = spines.nest_text(items, item => item.key, page_size, width, tolerance) catch refusal {
-    return refusal is :unsorted(_)
-  }
-
-  proof spines.each_item_has_one_page(outline, at)
-  page = outline.pages[outline.find(items[at].key.char_list())]
-  page.start <= at < page.end
-}
-
-fn cite_written_laws<S: Symbol>(division: spines.Division<S>, outline: spines.Outline<S>) {
-  spec range = division.ranges[0]
-
-  // Each step has its law proved for S.
-  proof if not spines.ends_on_mark(range.label.first)
-      and not spines.ends_on_mark(range.label.last) {
-    spines.unmarked_label_is_whole(division.keys, range)
-  }
-
-  proof spines.drops_just_marks(range.label)                    // What's dropped.
-  proof spines.writes_on_just_past_marks(division.keys, range)  // What's added.
-  proof spines.ranges_suit_reader(division, 0)                  // A division's labels.
-  proof spines.pages_suit_reader(outline, 0)                    // The pages' labels.
-  proof spines.tabs_suit_reader(outline, 0, 0)                  // The tabs' labels.
-}
-
-// A generic function's claims are proved for the types and closures that it's called with.
-pub fn with_chars(items: [Item<List<Char>>], session: Session) -> Bool { is_found(items, session) }
-pub fn with_bytes(items: [Item<List<u8>>], session: Session) -> Bool { is_found(items, session) }
-pub fn with_numbers(items: [Item<List<Int>>], session: Session) -> Bool { is_found(items, session) }
-pub fn with_words(items: [Item<List<Text>>], session: Session) -> Bool { is_found(items, session) }
-
-pub fn nest_chars(items: [Item<List<Char>>], at: Size, layout: Layout) -> Bool {
-  is_on_short_page(items, at, layout)
-}
-
-pub fn nest_bytes(items: [Item<List<u8>>], at: Size, layout: Layout) -> Bool {
-  is_on_short_page(items, at, layout)
-}
-
-pub fn nest_numbers(items: [Item<List<Int>>], at: Size, layout: Layout) -> Bool {
-  is_on_short_page(items, at, layout)
-}
-
-pub fn nest_words(items: [Item<List<Text>>], at: Size, layout: Layout) -> Bool {
-  is_on_short_page(items, at, layout)
-}
-
-pub fn written_chars(division: spines.Division<Char>, outline: spines.Outline<Char>) {
-  cite_written_laws(division, outline)
-}
-
-pub fn written_graphemes(division: spines.Division<Text>, outline: spines.Outline<Text>) {
-  cite_written_laws(division, outline)
+  proof spines.drops_just_marks(range.label)           // What's dropped.
+  proof spines.writes_on_just_past_marks(keys, range)  // What's added.
+  proof spines.ranges_suit_reader(inputs.division, 0)  // A division's labels.
+  proof spines.pages_suit_reader(inputs.outline, 0)    // The pages' labels.
+  proof spines.tabs_suit_reader(inputs.outline, 0, 0)  // The tabs' labels.
 }
