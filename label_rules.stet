@@ -46,8 +46,7 @@ pub proof fn unmarked_label_is_whole<S: Symbol>(keys: [List<S>], range: Range<S>
   claim shown_halves(range.label).last == range.label.last
 
   // There's nothing to write on with.
-  prove range.label.after_first.is_empty()
-  prove range.label.after_last.is_empty()
+  prove range.label.after_first.is_empty() and range.label.after_last.is_empty()
 }
 
 // A label that a caller builds from two halves has no keys to be written on along.

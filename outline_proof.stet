@@ -96,9 +96,10 @@ proof fn belongs_on_one_page<S: Symbol>(outline: Outline<S>, key: [S], number: I
   if number > 0 { label_starts_with_prefix(outline.keys, ranges[number]) }
   if number + 1 < ranges.size { label_starts_with_prefix(outline.keys, ranges[number + 1]) }
 
-  // The labels rise, so a key that's before the next page's is before all the later ones too.
   found = outline.find(key)
-  prove number <= found
+  prove number <= found  // The key has reached this page's label.
+
+  // The labels rise, so a key that's before the next page's is before all the later ones too.
   if number < found {
     prove key < ranges[number + 1].label.first
     prove ranges[number + 1].label.first <= ranges[found].label.first

@@ -9,8 +9,6 @@ pub proof fn each_item_has_one_range<S: Symbol>(division: Division<S>, at: Size)
   claim any range in division.ranges { holds(range, at) }
   claim every j, later in division.ranges {
     every i in 0..j { not (holds(division.ranges[i], at) and holds(later, at)) }
-  } by {
-    ranges_rise(division.ranges, division.keys.size, i, j)
   }
 
   no_gaps(division.ranges, division.keys.size, at, division.ranges.size - 1)

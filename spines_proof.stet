@@ -25,14 +25,6 @@ proof fn keys_rise<S: Symbol>(keys: [List<S>], i: Int, j: Int) {
   if i < j { keys_rise(keys, i, j - 1) }
 }
 
-proof fn ranges_rise<S: Owned>(ranges: [Range<S>], end: Int, i: Int, j: Int) {
-  require covers(ranges, 0, end), 0 <= i < j < ranges.size
-  decreases j - i
-  claim ranges[i].end <= ranges[j].start
-
-  if i < j - 1 { ranges_rise(ranges, end, i, j - 1) }
-}
-
 proof fn no_gaps<S: Owned>(ranges: [Range<S>], end: Int, at: Int, last: Int) {
   require covers(ranges, 0, end), 0 <= last < ranges.size, 0 <= at < ranges[last].end
   claim any range in ranges { holds(range, at) }
@@ -48,7 +40,6 @@ proof fn reaches_label<S: Symbol>(division: Division<S>, index: Int, at: Int, ot
 
   (keys, ranges) = (division.keys, division.ranges)
   start = ranges[other].start
-  prove has_right_label(keys, ranges[other])
   if other <= index { keys_rise(keys, start, at) } else { keys_rise(keys, at, start - 1) }
 }
 
