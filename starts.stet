@@ -126,8 +126,7 @@ inline fn takeover(earlier: Start, later: Start, sizes: Sizes) -> Int {
   // which has to be more than the later start is behind. If that start has less drift it wins a
   // tie, so drawing level is enough. In whole numbers, that's the same as being one less behind.
   apart = later.at - earlier.at
-  wins_tie = later.drift < earlier.drift
-  behind = later.squares - earlier.squares - Int(wins_tie)
+  behind = later.squares - earlier.squares - Int(later.drift < earlier.drift)
 
   // Skipping the division saves a fifth of a search's time.
   per_item = if apart == 1 { behind } else { behind.floor_div(apart) }
